@@ -1,0 +1,66 @@
+const book_header = "id,title,series,volume,bytes,file\n"
+
+fn lists() -> Lists {
+  Lists {
+    books: "{book_header}s2,Two, the  SEA ,2,20,s2.mp3\ns1,One,The Sea,1,10,s1.mp3\nx,X,,,5,x.mp3\n",
+    readers: "id,name,address,cartridges\nann,Ann,\"1 Elm St\r\nAvon\",2\nbo,Bo,2 Oak St,\n",
+    wishes: "reader,book\nann,s2\nann,unknown\nann,x\n",
+    history: "reader,book\nann,s1\nformer,s1\n",
+  }
+}
+
+fn problem(given: Lists) -> Text {
+  _ = parse(given) catch e { return "{e}" }
+  "accepted"
+}
+
+fn book_problem(rows: Str) -> Text { problem(Lists { ..lists(), books: "{book_header}{rows}" }) }
+
+test "the four lists are joined" {
+  library = parse(lists())
+  expect library.readers["ann"] == Reader {
+    id: "ann",
+    name: "Ann",
+    address: ["1 Elm St", "Avon"],
+    cartridges_per_day: 2,
+    wishes: ["s2", "unknown", "x"],
+    has_read: Set.of<Text>(["s1"]),
+  }
+
+  expect library.readers["bo"].cartridges_per_day == 1
+}
+
+test "a series is one series, however its name is typed" {
+  books = parse(lists()).catalog
+  expect books.volumes_before(books.books["s2"]) == [books.books["s1"]]
+  expect books.volumes_before(books.books["s1"]).is_empty()
+  expect books.volumes_before(books.books["x"]).is_empty()
+}
+
+test "a book that would leave a series' order in doubt is refused" {
+  expect book_problem("a,A,Sea,,1,a")
+    == "books.csv: line 2: a series and a volume have to be given together"
+  expect book_problem("a,A,Sea,1,1,a\nb,B,sea,1,1,b")
+    == "books.csv: line 3: another book is the same volume of that series"
+  expect book_problem("a,A,,,1,a\na,B,,,1,b") == "books.csv: line 3: book a is listed twice"
+}
+
+test "a bad size, file or title is refused" {
+  expect book_problem("a,A,,,0,a").contains("bytes")
+  expect book_problem("a,A,,,99999999999999999999,a").contains("bytes")
+  expect book_problem("a,A,,,1,../a").contains("with no folder")
+  expect book_problem("a,\"A\nB\",,,1,a").contains("control characters")
+}
+
+test "a reader has to be listed exactly once" {
+  expect problem(Lists { ..lists(), wishes: "reader,book\ncy,x" })
+    == "wishes.csv: line 2: there's no reader cy"
+  expect problem(Lists { ..lists(), readers: "id,name,address\nann,A,B\nann,C,D" })
+    == "readers.csv: line 3: reader ann is listed twice"
+}
+
+test "a list with no header isn't taken for an empty one" {
+  expect problem(Lists { ..lists(), history: "ann,s1\n" })
+    == "history.csv: there's no column reader"
+  expect problem(Lists { ..lists(), history: "" }) == "history.csv: there's no column reader"
+}
