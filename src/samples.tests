@@ -1,5 +1,7 @@
-// A small catalog for tests. s1 to s4 are a series, and each of them has 10 bytes.
+// A small library for tests. s1 to s4 are a series, and each of them has 10 bytes.
+import time { Date }
 import ./catalog { Book, Catalog, Volume }
+import ./library { Library, Reader }
 
 pub fn sample_catalog() -> Catalog {
   var all = [("x", 5), ("y", 10), ("huge", 1000)].map(((id, size)) => sample_book(id, size))
@@ -22,3 +24,19 @@ fn sample_book(id: Str, size: Size) -> Book {
 pub fn ids(words: Str) -> List<Text> { words.words().map(word => copy word) }
 
 pub fn names(books: [Book]) -> Text { books.map(book => book.id).join(" ") }
+
+pub fn january(day: Int) -> Date { Date.of(2027, 1, day) else panic("January has 31 days") }
+
+pub fn reader(id: Str, wishes: Str, cartridges_per_day: Size = 1) -> Reader {
+  Reader {
+    id,
+    name: id.upper_ascii(),
+    address: ["1 Elm St"],
+    cartridges_per_day,
+    wishes: ids(wishes),
+  }
+}
+
+pub fn sample_library(readers: [Reader]) -> Library {
+  Library { catalog: sample_catalog(), readers: Map.of(readers, each => (each.id, each)) }
+}

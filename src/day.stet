@@ -1,0 +1,193 @@
+// Decides whose books go on each cartridge, and keeps track of what each reader has been sent.
+import time { Date }
+import ./catalog { Book, Catalog }
+import ./library { Library, Line, Reader }
+import ./loads
+
+// `capacity` is the number of bytes that books may fill.
+pub data Cartridge { serial: Line, capacity: Size }
+
+// The books for one cartridge, and the person who is to get them.
+pub data Load {
+  slot: Int,
+  serial: Text,
+  reader: Text,
+  name: Text,
+  address: List<Text>,
+  books: List<Book>,
+}
+
+// A load that was verified and has a label.
+pub data Shipment { number: Int, date: Date, load: Load }
+
+type Account {
+  reader: Reader,
+  wishes: List<Text>,  // in reading order
+  had: Set<Text>,      // the books that were read or sent, and never one that's still being copied
+  sent_today: Int = 0,
+  last_sent: Date? = none,
+  failed_copies: Int = 0,
+}
+
+pub type Day {
+  today: Date,
+  catalog: Catalog,
+  accounts: Map<Text, Account>,
+  under_way: List<Load> = [],
+  unavailable: Set<Text> = Set(),  // the books that couldn't be fetched
+}
+
+pub fn Day.new(given: Library, today: Date) -> Day {
+  var accounts = Map<Text, Account>()
+  for id, reader in given.readers {
+    wishes = loads.in_reading_order(given.catalog, reader.wishes)
+    accounts[id] = Account { reader, wishes, had: reader.has_read }
+  }
+
+  Day { today, catalog: given.catalog, accounts }
+}
+
+// The books are whole, wished for, new to the reader, and in order after what they've had.
+spec fn Day.is_fit_to_send(self, load: Load, cartridge: Cartridge) -> Bool {
+  account = @accounts.get(load.reader) else return false
+  load.serial == cartridge.serial
+    and not load.books.is_empty()
+    and load.books.sum(book => book.size) <= cartridge.capacity
+    and loads.keeps_series_order(@catalog, account.had, load.books)
+    and every book in load.books { account.wishes.has(book.id) and not account.had.has(book.id) }
+}
+
+// Chooses a load for the first reader in line who has one that fits. Its books are reserved until
+// it's given up or sent.
+pub fn Day.start_load(edit self, slot: Int, cartridge: Cartridge) -> Load? {
+  claim if result is some(load) { @is_fit_to_send(load, cartridge) }
+
+  // Two slots never work on one cartridge, or on the same book for the same reader.
+  claim if result is some(load) {
+    every other in old @under_way {
+      other.serial != load.serial
+        and (other.reader != load.reader or every book in load.books {
+          every theirs in other.books { theirs.id != book.id }
+        })
+    }
+  }
+
+  claim @under_way == if result is some(load) { old @under_way + [load] } else { old @under_way }
+  claim identical(@accounts, old @accounts)
+
+  if @under_way.any(load => load.serial == cartridge.serial) { return none }
+  load = try @next_load(slot, cartridge)
+  @under_way.push(load)
+  load
+}
+
+fn Day.next_load(self, slot: Int, cartridge: Cartridge) -> Load? {
+  claim if result is some(load) { @is_fit_to_send(load, cartridge) }
+  claim if result is some(load) {
+    every book in load.books { not @is_reserved(load.reader, book.id) }
+  }
+
+  for id in @line() {
+    account = @accounts[id]
+    books = loads.choose(@catalog, account.had, @open_wishes(id), cartridge.capacity)
+    if books.is_empty() { continue }
+
+    Reader { name, address, .. } = account.reader
+    return Load { slot, serial: cartridge.serial, reader: id, name, address, books }
+  }
+
+  none
+}
+
+// Lists the readers who may have another cartridge today. Everyone gets one before anyone gets two,
+// and whoever has gone longest without one is first. A reader keeps their place after one failed
+// copy, but not after two, or a load that can't be copied would take every cartridge.
+fn Day.line(self) -> List<Text> {
+  var line = List<((Int, Int, Int), Str)>()
+  for id, account in @accounts {
+    cartridges = account.sent_today + @under_way.count(load => load.reader == id)
+    if cartridges >= account.reader.cartridges_per_day { continue }
+    last_day: Int = if account.last_sent is some(date) {
+      date.day_number()
+    } else {
+      Int.min_value()
+    }
+
+    line.push(((account.failed_copies / 2, cartridges, last_day), id))
+  }
+
+  line.sort_by(((place, _)) => place)
+  line.map(((_, id)) => copy id)
+}
+
+// Returns the wishes that aren't filled, aren't being filled, and can be fetched.
+fn Day.open_wishes(self, reader: Str) -> List<Book> {
+  claim every book in result {
+    @accounts[reader].wishes.has(book.id)
+      and not @accounts[reader].had.has(book.id)
+      and not @is_reserved(reader, book.id)
+  }
+
+  account = @accounts[reader]
+  var open = List<Book>()
+  for id in account.wishes {
+    if account.had.has(id) or @unavailable.has(id) or @is_reserved(reader, id) { continue }
+    if @catalog.books.get(id) is some(book) { open.push(book) }
+  }
+
+  open
+}
+
+fn Day.is_reserved(self, reader: Str, id: Str) -> Bool {
+  @under_way.any(load => load.reader == reader and load.books.any(book => book.id == id))
+}
+
+// Frees the books of a load that won't be sent.
+pub fn Day.give_up(edit self, load: Load, copy_failed: Bool) {
+  // A failed copy never counts as sent.
+  claim every id, account in @accounts {
+    (old @accounts).get(id) is some(before) and account.had == before.had
+  }
+
+  @under_way.retain(other => other.serial != load.serial)
+  if copy_failed { @accounts[load.reader].failed_copies += 1 }
+}
+
+pub fn Day.mark_sent(edit self, shipment: Shipment) {
+  // Just these books count as sent, and just to this reader.
+  claim every id, account in @accounts {
+    (old @accounts).get(id) is some(before) and every book: Text {
+      account.had.has(book)
+        == (before.had.has(book)
+          or (id == shipment.load.reader and shipment.load.books.any(sent => sent.id == book)))
+    }
+  }
+
+  load = shipment.load
+  @under_way.retain(other => other.serial != load.serial)
+
+  // An old shipment's reader may have left the library.
+  edit account = @accounts.get(load.reader) else return
+  add_ids(edit account.had, load.books)
+  account.last_sent = shipment.date
+  if shipment.date == @today { account.sent_today += 1 }
+}
+
+fn add_ids(edit ids: Set<Text>, books: [Book]) {
+  claim every id: Text {
+    ids.has(id) == ((old ids).has(id) or books.any(book => book.id == id))
+  }
+
+  for at, book in books {
+    invariant every id: Text {
+      ids.has(id) == ((old ids).has(id) or books[..at].any(added => added.id == id))
+    }
+
+    ids.add(book.id)
+  }
+}
+
+// Keeps a book that couldn't be fetched out of new loads, until `retry_books`.
+pub fn Day.mark_unavailable(edit self, book: Str) { @unavailable.add(book) }
+
+pub fn Day.retry_books(edit self) { @unavailable.clear() }

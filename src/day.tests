@@ -1,0 +1,112 @@
+import ./samples { ids, january, names, reader, sample_library }
+
+fn day_with(readers: [Reader]) -> Day { Day.new(sample_library(readers), january(7)) }
+
+fn Day.insert(edit self, serial: Line, capacity: Size = 20, slot: Int = 1) -> Load? {
+  @start_load(slot, Cartridge { serial, capacity })
+}
+
+fn Day.must_load(edit self, serial: Line) -> Load {
+  @insert(serial) else panic("there's no load for {serial}")
+}
+
+fn Day.send(edit self, load: Load, day: Int = 7) {
+  @mark_sent(Shipment { number: 1, date: january(day), load })
+}
+
+fn summary(load: Load?) -> Text {
+  if load is some(chosen) { "{chosen.reader}: {names(chosen.books)}" } else { "nothing" }
+}
+
+test "later volumes wait while earlier ones are being copied, and after that copy fails" {
+  var day = day_with([reader("ann", "s1 s2 s3 s4", 3)])
+  first = day.must_load("A")
+  expect summary(first) == "ann: s1 s2" and summary(day.insert("B")) == "nothing"
+
+  day.give_up(first, copy_failed: true)
+  second = day.must_load("B")
+  expect summary(second) == "ann: s1 s2"
+
+  day.send(second)
+  expect summary(day.insert("C")) == "ann: s3 s4"
+}
+
+test "everyone gets one cartridge before anyone gets two, up to their allowance" {
+  var day = day_with([reader("ann", "x y s1", 2), reader("bo", "x y"), reader("away", "x", 0)])
+  expect ["A", "B", "C", "D"].map(serial => summary(day.insert(serial, 10)))
+    == ["ann: x", "bo: x", "ann: y", "nothing"]
+}
+
+test "whoever has gone longest without a cartridge is first" {
+  var day = day_with([reader("ann", "y s1 s2 x"), reader("bo", "y s1 s2 x"), reader("cy", "x")])
+  (to_ann, to_bo) = (day.must_load("A"), day.must_load("B"))
+  day.send(to_bo, day: 2)
+  day.send(to_ann, day: 5)
+  expect ["C", "D", "E"].map(serial => summary(day.insert(serial)))
+    == ["cy: x", "bo: s2 x", "ann: s2 x"]
+}
+
+test "a reader whose wishes don't fit is passed over, and keeps their place" {
+  var day = day_with([reader("ann", "huge"), reader("bo", "x"), reader("cy", "x")])
+  expect summary(day.insert("A")) == "bo: x"
+  expect summary(day.insert("B", 1000)) == "ann: huge"
+}
+
+test "a load that keeps failing doesn't hold up other readers" {
+  var day = day_with([reader("ann", "y"), reader("bo", "x")])
+  for copy_failed in [false, false, true, true] {
+    load = day.must_load("A")
+    expect load.reader == "ann"
+    day.give_up(load, copy_failed)
+  }
+
+  expect summary(day.insert("A")) == "bo: x" and summary(day.insert("B")) == "ann: y"
+}
+
+test "a volume that can't be fetched holds up the rest of its series" {
+  var day = day_with([reader("ann", "s1 s2 x", 2)])
+  day.mark_unavailable("s1")
+  expect summary(day.insert("A")) == "ann: x"
+  day.retry_books()
+  expect summary(day.insert("B")) == "ann: s1 s2"
+}
+
+test "a book that was read isn't sent, and opens the way for the next" {
+  var day = day_with([Reader { ..reader("ann", "s1 s2"), has_read: Set.of(ids("s1")) }])
+  expect summary(day.insert("A")) == "ann: s2"
+}
+
+type Few = Int where 0 <= it < 4
+type Step = insert(slot: Few, tens: Few) | spoil(slot: Few) | label(slot: Few) | lose(Few) | retry
+
+test "however loads overlap and fail, each reader gets the series once and in order" (
+  steps: List<Step>,
+) {
+  var day = day_with([reader("ann", "s4 x s2 s1 s3", 9), reader("bo", "y s1 s2 s3 s4", 9)])
+  var slots = Map<Int, Load>(), mailed = Map<Text, List<Text>>(), count = 0
+
+  // These last steps fill whatever wishes are left.
+  var ending: List<Step> = [:label(0), :label(1), :label(2), :label(3), :retry]
+  for _ in 0..10 { ending.extend([:insert(0, 1), :label(0)]) }
+
+  for step in steps + ending {
+    match step {
+      :insert(slot, tens) => if not slots.has(slot) {
+        count += 1
+        if day.insert("C{count}", tens * 10, slot) is some(load) { slots[slot] = load }
+      }
+      :spoil(slot) => if slots.swap_remove(slot) is some(load) { day.give_up(load, true) }
+      :label(slot) => if slots.swap_remove(slot) is some(load) {
+        day.send(load)
+        mailed.get_or_insert(load.reader, []).append(load.books.map(book => book.id))
+      }
+      :lose(volume) => day.mark_unavailable("s{volume + 1}")
+      :retry => day.retry_books()
+    }
+  }
+
+  for id in ["ann", "bo"] {
+    expect mailed[id].size == 5
+    expect mailed[id].filter(book => book.starts_with("s")) == ids("s1 s2 s3 s4")
+  }
+}
