@@ -29,12 +29,16 @@ type Account {
   failed_copies: Int = 0,
 }
 
+// A labeled cartridge that may not have been mailed yet, and so mustn't be erased.
+type Outgoing { label: Int, slot: Int, has_left_slot: Bool = false }
+
 pub type Day {
   today: Date,
   catalog: Catalog,
   accounts: Map<Text, Account>,
   under_way: List<Load> = [],
-  unavailable: Set<Text> = Set(),  // the books that couldn't be fetched
+  outgoing: Map<Text, Outgoing> = Map(),  // by serial
+  unavailable: Set<Text> = Set(),         // the books that couldn't be fetched
 }
 
 pub fn Day.new(given: Library, today: Date) -> Day {
@@ -61,6 +65,7 @@ spec fn Day.is_fit_to_send(self, load: Load, cartridge: Cartridge) -> Bool {
 // it's given up or sent.
 pub fn Day.start_load(edit self, slot: Int, cartridge: Cartridge) -> Load? {
   claim if result is some(load) { @is_fit_to_send(load, cartridge) }
+  claim if @outgoing.has(cartridge.serial) { result is none }
 
   // Two slots never work on one cartridge, or on the same book for the same reader.
   claim if result is some(load) {
@@ -75,6 +80,7 @@ pub fn Day.start_load(edit self, slot: Int, cartridge: Cartridge) -> Load? {
   claim @under_way == if result is some(load) { old @under_way + [load] } else { old @under_way }
   claim identical(@accounts, old @accounts)
 
+  if @outgoing.has(cartridge.serial) { return none }
   if @under_way.any(load => load.serial == cartridge.serial) { return none }
   load = try @next_load(slot, cartridge)
   @under_way.push(load)
@@ -163,8 +169,11 @@ pub fn Day.mark_sent(edit self, shipment: Shipment) {
     }
   }
 
+  claim @outgoing.has(shipment.load.serial)
+
   load = shipment.load
   @under_way.retain(other => other.serial != load.serial)
+  @outgoing[load.serial] = Outgoing { label: shipment.number, slot: load.slot }
 
   // An old shipment's reader may have left the library.
   edit account = @accounts.get(load.reader) else return
@@ -184,6 +193,34 @@ fn add_ids(edit ids: Set<Text>, books: [Book]) {
     }
 
     ids.add(book.id)
+  }
+}
+
+// Returns the number of the cartridge's label, if it may still be waiting for the mail.
+pub fn Day.label_on(self, serial: Str) -> Int? { @outgoing.get(serial)?.label }
+
+// Takes note of what's in a slot, and returns the labeled cartridges that this shows have left
+// theirs: one whose slot holds something else, or one that has turned up in another slot.
+pub fn Day.see(edit self, slot: Int, in_slot: Text?) -> List<Text> {
+  var left = List<Text>()
+  for serial, cartridge in @outgoing {
+    if not cartridge.has_left_slot and (cartridge.slot == slot) != (in_slot == serial) {
+      left.push(serial)
+    }
+  }
+
+  for serial in left { @mark_left(serial, @today) }
+  left
+}
+
+// A cartridge that left its slot before today has been mailed, so it's free to use when it's back.
+pub fn Day.mark_left(edit self, serial: Str, date: Date) {
+  claim if date >= @today and (old @outgoing).has(serial) { @outgoing.has(serial) }
+
+  if date < @today {
+    @outgoing.swap_remove(serial)
+  } else if edit @outgoing.get(serial) is some(cartridge) {
+    cartridge.has_left_slot = true
   }
 }
 

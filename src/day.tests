@@ -76,6 +76,24 @@ test "a book that was read isn't sent, and opens the way for the next" {
   expect summary(day.insert("A")) == "ann: s2"
 }
 
+test "a labeled cartridge isn't loaded again on the day that it leaves its slot" {
+  var day = day_with([reader("ann", "x"), reader("bo", "x")])
+  day.send(day.must_load("A"), day: 5)
+  expect day.see(1, "A").is_empty() and day.see(2, none).is_empty()
+  expect day.label_on("A") == 1 and day.insert("A") is none
+
+  (slot, in_slot) = each<(Int, Text?)>((1, none), (1, "B"), (2, "A"))
+  expect day.see(slot, in_slot) == ids("A") and day.see(slot, in_slot).is_empty()
+  expect day.insert("A") is none
+}
+
+test "a cartridge that left its slot on an earlier day has come back, and is used again" {
+  var day = day_with([reader("ann", "x"), reader("bo", "x")])
+  day.send(day.must_load("A"), day: 5)
+  day.mark_left("A", january(6))
+  expect day.label_on("A") is none and summary(day.insert("A")) == "bo: x"
+}
+
 type Few = Int where 0 <= it < 4
 type Step = insert(slot: Few, tens: Few) | spoil(slot: Few) | label(slot: Few) | lose(Few) | retry
 
