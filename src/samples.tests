@@ -1,6 +1,7 @@
 // A small library for tests. s1 to s4 are a series, and each of them has 10 bytes.
 import time { Date }
 import ./catalog { Book, Catalog, Volume }
+import ./day { Load }
 import ./library { Library, Reader }
 
 pub fn sample_catalog() -> Catalog {
@@ -39,4 +40,16 @@ pub fn reader(id: Str, wishes: Str, cartridges_per_day: Size = 1) -> Reader {
 
 pub fn sample_library(readers: [Reader]) -> Library {
   Library { catalog: sample_catalog(), readers: Map.of(readers, each => (each.id, each)) }
+}
+
+pub fn sample_load(books: Str, serial: Str = "A") -> Load {
+  all = sample_catalog().books
+  Load {
+    slot: 1,
+    serial,
+    reader: "ann",
+    name: "Ann Lee",
+    address: ["1 Elm St", "Avon"],
+    books: ids(books).map(id => all[id]),
+  }
 }
