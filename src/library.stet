@@ -60,7 +60,15 @@ data BadRow { problem: Text }
 
 pub fn parse(lists: Lists) -> Library {
   var books = Catalog.new(), readers = Map<Text, Reader>()
-  each_row<BookRow>("books.csv", lists.books, row => add_book(edit books, row))
+  var files = Set<Text>()
+  each_row<BookRow>("books.csv", lists.books, row => {
+    if not files.add(row.file) {
+      fail BadRow { problem: "another book has the file {row.file}" }
+    }
+
+    add_book(edit books, row)
+  })
+
   each_row<ReaderRow>("readers.csv", lists.readers, row => add_reader(edit readers, row))
 
   // A wish for an unknown book can go on the waiting list, but an unknown reader's would be lost.

@@ -48,6 +48,7 @@ test "a book that would leave a series' order in doubt is refused" {
 test "a bad size, file or title is refused" {
   expect book_problem("a,A,,,0,a").contains("bytes")
   expect book_problem("a,A,,,99999999999999999999,a").contains("bytes")
+  expect book_problem("a,A,,,1,a\nb,B,,,1,a") == "books.csv: line 3: another book has the file a"
   expect book_problem("a,A,,,1,../a").contains("with no folder")
   expect book_problem("a,\"A\nB\",,,1,a").contains("control characters")
 }
