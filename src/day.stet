@@ -1,4 +1,5 @@
 // Decides whose books go on each cartridge, and keeps track of what each reader has been sent.
+import json { Json }
 import time { Date }
 import ./catalog { Book, Catalog }
 import ./library { Library, Line, Reader }
@@ -6,6 +7,8 @@ import ./loads
 
 // `capacity` is the number of bytes that books may fill.
 pub data Cartridge { serial: Line, capacity: Size }
+
+pub Cartridge is Json
 
 // The books for one cartridge, and the person who is to get them.
 pub data Load {
