@@ -1,0 +1,86 @@
+// The one task that writes the ledger and prints. The slots hand it their paperwork, so labels come
+// out whole and in order, and pulling a cartridge can't interrupt one.
+import io
+import tasks
+import time { Date }
+import ./day { Shipment }
+import ./desk { Desk, plan_changed }
+import ./ledger { Ledger, LeftSlot, Printed }
+import ./paper
+import ./rack { Verified }
+
+const handed_in = tasks.Notify.new()
+
+pub type Job = label(Verified) | note_left_slot(serial: Text)
+pub type Tray { jobs: Deque<Job> }
+
+pub shared port Paperwork = Tray { add, next }
+
+pub fn Tray.new() -> Tray { Tray { jobs: Deque() } }
+
+pub fn Tray.add(edit self, take job: Job) {
+  @jobs.push_back(job)
+  handed_in.wake_all()
+}
+
+pub fn Tray.next(edit self) -> Job? { @jobs.pop_front() }
+
+pub data Clerk { ledger: Ledger, records: Path, today: Date }
+
+// Prints the labels that an earlier run recorded, and may not have printed before it was stopped.
+pub fn Clerk.catch_up(edit self) {
+  for shipment in copy @ledger.unprinted {
+    @print_label(shipment)
+    io.print_error("label {shipment.number} was left from the last run; discard any earlier copy")
+  }
+}
+
+// Does the paperwork until it's canceled, and never stops partway through a job.
+pub fn Clerk.work(edit self) {
+  while handed_in.wait_for_item(() => Paperwork.next()) is :ok(job) {
+    tasks.uncanceled(forever, () => @handle(job))
+  }
+}
+
+// Finishes what's in the tray, once the slots have stopped adding to it.
+pub fn Clerk.finish(edit self) {
+  while Paperwork.next() is some(job) { @handle(job) }
+}
+
+fn Clerk.handle(edit self, job: Job) {
+  match job {
+    :label(verified) => @ship(verified)
+    :note_left_slot(serial) => @ledger.add(:left_slot(LeftSlot { serial, date: @today }))
+  }
+}
+
+fn Clerk.ship(edit self, verified: Verified) {
+  // The label is for the load that was verified, and is on record before it's printed.
+  claim before Clerk.print_label(_, printed) {
+    printed.load == verified.contents()
+      and any Ledger.add(_, entry) returned _ { entry == :verified(printed) }
+  }
+
+  // Later volumes are only released once this label is out.
+  claim before Desk.mark_sent(sent) { Clerk.print_label(shipment: sent) returned _ }
+
+  load = verified.contents()
+  shipment = Shipment { number: @ledger.last_number + 1, date: @today, load }
+  @ledger.add(:verified(shipment))
+  @print_label(shipment)
+
+  Desk.mark_sent(shipment)
+  plan_changed.wake_all()
+  io.print_error("slot {load.slot}: {load.serial} is ready to mail, with label {shipment.number}")
+}
+
+fn Clerk.print_label(edit self, shipment: Shipment) {
+  print_page("{@records}/labels/{shipment.number}.txt", paper.label(shipment))
+  @ledger.add(:printed(Printed { number: shipment.number }))
+}
+
+// The copy is for when the printer jams. A form feed ends the page.
+fn print_page(copy_path: Path, text: Str) {
+  io.save(copy_path, text)
+  io.write_stdout("{text}\u{c}")
+}
