@@ -37,7 +37,7 @@ fn Catalog.series_of(self, book: Book) -> [Book] {
   @by_series.get(volume.series) else return []
 }
 
-// Returns the volumes that have to be read before this book, in no particular order.
+// Returns the volumes that have to be read before this book, from the first.
 pub fn Catalog.volumes_before(self, book: Book) -> List<Book> {
   claim every _, other in @books {
     if comes_before(other, book) { result.has(other) }
@@ -46,11 +46,13 @@ pub fn Catalog.volumes_before(self, book: Book) -> List<Book> {
   claim every other in result { @books.get(other.id) == other and comes_before(other, book) }
 
   volume = book.volume else return []
-  @series_of(book).filter(other => {
+  earlier = @series_of(book).filter(other => {
     other.volume is some(theirs)
       and theirs.series == volume.series
       and theirs.number < volume.number
   })
+
+  earlier.sorted_by(other => other.volume?.number else 0)
 }
 
 pub spec fn comes_before(earlier: Book, later: Book) -> Bool {

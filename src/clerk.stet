@@ -42,9 +42,10 @@ pub fn Clerk.work(edit self) {
   }
 }
 
-// Finishes what's in the tray, once the slots have stopped adding to it.
+// Empties the tray and prints the waiting list. The slots have to have stopped.
 pub fn Clerk.finish(edit self) {
   while Paperwork.next() is some(job) { @handle(job) }
+  print_page("{@records}/waiting-{@today}.txt", paper.waiting_list(@today, Desk.waiting_list()))
 }
 
 fn Clerk.handle(edit self, job: Job) {

@@ -1,4 +1,6 @@
 // Decides whose books go on each cartridge, and keeps track of what each reader has been sent.
+part waiting
+
 import json { Json }
 import time { Date }
 import ./catalog { Book, Catalog }
@@ -41,6 +43,7 @@ pub type Day {
   accounts: Map<Text, Account>,
   under_way: List<Load> = [],
   outgoing: Map<Text, Outgoing> = Map(),  // by serial
+  largest_capacity: Size? = none,         // of the cartridges that were free to load
   unavailable: Set<Text> = Set(),         // the books that couldn't be fetched
 }
 
@@ -85,6 +88,8 @@ pub fn Day.start_load(edit self, slot: Int, cartridge: Cartridge) -> Load? {
 
   if @outgoing.has(cartridge.serial) { return none }
   if @under_way.any(load => load.serial == cartridge.serial) { return none }
+
+  @largest_capacity = max(@largest_capacity else 0, cartridge.capacity)
   load = try @next_load(slot, cartridge)
   @under_way.push(load)
   load

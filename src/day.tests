@@ -94,6 +94,40 @@ test "a cartridge that left its slot on an earlier day has come back, and is use
   expect day.label_on("A") is none and summary(day.insert("A")) == "bo: x"
 }
 
+fn Day.reasons(self) -> List<(Text, Reason)> { @waiting_list().map(each => (each.id, each.reason)) }
+
+test "a reader waits while they have an unfilled wish and are owed a cartridge" {
+  var day = day_with([
+    reader("served", "s1 s2 s3"),
+    reader("owed", "s1 s2 s3", 2),
+    reader("filled", "x", 2),
+    reader("away", "x", 0),
+    reader("no_wishes", ""),
+  ])
+  for serial in ["A", "B", "C"] { day.send(day.must_load(serial)) }
+  expect day.reasons() == [("owed", :no_cartridge)]
+}
+
+test "each waiting reader has a reason" {
+  var day = day_with([
+    reader("a", "s2 x"),
+    reader("b", "huge"),
+    reader("c", "y"),
+    reader("d", "gone"),
+    reader("e", "s4"),
+  ])
+  day.give_up(day.must_load("A"), copy_failed: true)
+  day.mark_unavailable("y")
+  books = day.catalog.books
+  expect day.reasons() == [
+    ("a", :copy_failed),
+    ("b", :too_large(books["huge"])),
+    ("c", :not_fetched(books["y"])),
+    ("d", :not_in_catalog("gone")),
+    ("e", :needs(books["s1"], books["s4"])),
+  ]
+}
+
 type Few = Int where 0 <= it < 4
 type Step = insert(slot: Few, tens: Few) | spoil(slot: Few) | label(slot: Few) | lose(Few) | retry
 

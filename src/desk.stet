@@ -10,6 +10,7 @@ pub shared port Desk = Day {
   retry_books,
   label_on,
   see,
+  waiting_list,
 }
 
 // Wake this after any change that may give an idle cartridge something to carry.

@@ -48,7 +48,7 @@ pub fn in_reading_order(books: Catalog, wishes: [Text]) -> List<Text> {
   for id in wishes {
     if ordered.has(id) { continue }
     before = if books.books.get(id) is some(book) { books.volumes_before(book) } else { [] }
-    for earlier in before.sorted_by(other => other.volume?.number else 0) {
+    for earlier in before {
       if wished.has(earlier.id) { ordered.add(earlier.id) }
     }
 

@@ -64,7 +64,7 @@ test "a cartridge is erased, loaded and labeled" {
     label = "Bo\nOak St\n\nLabel 1, 2027-03-01\nCartridge A, slot 2\n"
       + "1. Ebb, volume 1 [s1]\n2. Flow, volume 2 [s2]\n"
     expect run_command(until_ten_past) == CommandResult {
-      stdout: "{label}\u{c}",
+      stdout: "{label}\u{c}Still waiting on 2027-03-01: 0 readers\n\u{c}",
       stderr: "slot 2: loading A with 2 books for bo\nslot 2: A is ready to mail, with label 1\n",
     }
 
@@ -102,5 +102,22 @@ test "two runs never share a rack or a ledger" {
     }
 
     stop(first)
+  })
+}
+
+test "the waiting list says what each reader is waiting for" {
+  with_library("ann,s3 bo,x", () => {
+    list = "Still waiting on 2027-03-01: 2 readers\n"
+      + "Ann [ann]: Calm, volume 3 [s3] has to wait for Ebb, volume 1 [s1]\n"
+      + "Bo [bo]: no cartridge was ready in time\n"
+    expect run_command(until_ten_past) == CommandResult { stdout: "{list}\u{c}" }
+    expect read_file("records/waiting-2027-03-01.txt") == list
+
+    // A run that starts too late only prints.
+    insert(1, "A")
+    expect run_command("{folders} --pickup 08:00") == CommandResult {
+      stdout: "{list}\u{c}",
+      stderr: "it's too close to pickup to load anything\n",
+    }
   })
 }
