@@ -1,8 +1,8 @@
 // These tests run the real main on a simulated machine, whose clock starts at 09:00 on 2027-03-01.
 import exec { Script }
 import server/scenarios {
-  CommandResult, HostProcess, becomes_true, main_host, read_file, remove_file, run_command,
-  start_command, wait, write_file,
+  CommandResult, HostProcess, becomes_true, main_host, move_clock, read_file, remove_file,
+  run_command, start_command, wait, write_file,
 }
 
 with scenarios
@@ -119,5 +119,147 @@ test "the waiting list says what each reader is waiting for" {
       stdout: "{list}\u{c}",
       stderr: "it's too close to pickup to load anything\n",
     }
+  })
+}
+
+// Each book now takes 2 s, between being copied and being read back.
+fn slow_down_copies() { Exec.register("dd", Script { steps: [:sleep(2s)] }) }
+
+test "a cartridge that's pulled early gets no label, and is erased when it's put back" {
+  with_library("bo,s1 bo,s2 ann,x", () => {
+    slow_down_copies()
+    insert(1, "first")
+    loader = start_command(all_day)
+    expect hears(loader, "first is ready")
+
+    insert(2, "A", room_in_books: 2)
+    expect becomes_true(5s, () => read_file("rack/2/0002-s2.mp3") is not none)
+    move("rack/2", "pulled")
+    expect hears(loader, "slot 2: A was pulled out early; don't mail it")
+    expect not loader.stdout().contains("Cartridge A")
+    stop(loader)
+    expect loader.stdout().contains("Bo [bo]: no cartridge was ready in time")
+
+    write_file("lists/wishes.csv", "reader,book\nbo,x")
+    move("pulled", "rack/3")
+    _ = run_command(until_ten_past)
+    expect files_in("rack/3") == "0001-x.mp3 cartridge.json"
+  })
+}
+
+test "a cartridge that's swapped in between two looks doesn't get the first one's label" {
+  with_library("bo,s1", () => {
+    Exec.register("dd", Script { steps: [:sleep(200ms)] })
+    insert(1, "A")
+    loader = start_command(all_day)
+    wait(150ms)
+    expect Exec.calls.size == 1 and loader.stdout() == ""
+    move("rack/1", "pulled")
+    insert(1, "B")
+
+    expect hears(loader, "B is ready to mail, with label 1")
+    expect loader.stderr().contains("A was pulled out early")
+    stop(loader)
+  })
+}
+
+test "after a failed copy, the next cartridge starts the series again" {
+  with_library("ann,s1 ann,s2", () => {
+    slow_down_copies()
+    insert(1, "A")
+    loader = start_command(all_day)
+    expect becomes_true(5s, () => Exec.calls.size == 1)
+    insert(2, "B")
+    write_file("rack/1/0001-s1.mp3", "s1.!")
+
+    expect hears(loader, "slot 1: A failed, so set it aside: 0001-s1.mp3 read back wrong")
+    expect loader.stderr().contains("slot 2: nothing to put on B for now")
+    expect hears(loader, "B is ready to mail, with label 1")
+    expect files_in("rack/2") == "0001-s1.mp3 cartridge.json"
+    stop(loader)
+    expect loader.stdout().contains("Ann [ann]: a copy failed")
+  })
+}
+
+test "slots copy at the same time, and a book is fetched once" {
+  with_library("ann,x bo,x", () => {
+    slow_down_copies()
+    insert(1, "A")
+    loader = start_command(all_day)
+    expect becomes_true(5s, () => Exec.calls.size == 1)
+    remove_file("archive/x.mp3")
+    insert(2, "B")
+
+    expect becomes_true(5s, () => Exec.calls.size == 2) and loader.stdout() == ""
+    expect hears(loader, "A is ready") and hears(loader, "B is ready")
+    stop(loader)
+  })
+}
+
+test "a volume that can't be fetched holds up its series, until the archive has it again" {
+  with_library("ann,s1 ann,s2 ann,x", () => {
+    remove_file("archive/s1.mp3")
+    for slot in 1..=2 { insert(slot, "C{slot}", room_in_books: 3) }
+    loader = start_command(all_day)
+    expect hears(loader, "can't fetch book s1") and hears(loader, "with label 1")
+    expect loader.stdout().ends_with("\n1. Poems [x]\n\u{c}")
+
+    write_file("archive/s1.mp3", "s1..")
+    wait(5m)
+    expect hears(loader, "with label 2")
+    expect loader.stdout().ends_with("\n1. Ebb, volume 1 [s1]\n2. Flow, volume 2 [s2]\n\u{c}")
+    stop(loader)
+  })
+}
+
+test "a copy that's still going at pickup is stopped, and its reader is listed" {
+  with_library("bo,x", () => {
+    Exec.register("dd", Script { steps: [:sleep(1h)] })
+    insert(1, "A")
+    loader = start_command(until_ten_past)
+    expect loader.wait_for_exit(15s) == 0
+    expect loader.stdout()
+      == "Still waiting on 2027-03-01: 1 reader\nBo [bo]: no cartridge was ready in time\n\u{c}"
+    expect loader.stderr().ends_with("slot 1: A wasn't finished in time; don't mail it\n")
+  })
+}
+
+test "a labeled cartridge is kept until it has left, and reused when it comes back another day" {
+  with_library("bo,s1 bo,s2", () => {
+    insert(1, "A")
+    _ = run_command(until_ten_past)
+
+    // It missed the mail, and stayed in its slot overnight.
+    move_clock(24h)
+    expect shift_messages() == "slot 1: A already has label 1; mail it\n"
+    move("rack/1", "mail")
+    _ = shift_messages()
+    move("mail", "rack/1")
+    expect shift_messages() == "slot 1: A already has label 1; mail it\n"
+    expect files_in("rack/1") == "0001-s1.mp3 cartridge.json"
+
+    move_clock(24h)
+    expect shift_messages().contains("A is ready to mail, with label 2")
+    expect files_in("rack/1") == "0001-s2.mp3 cartridge.json"
+  })
+}
+
+fn shift_messages() -> Text {
+  loader = start_command(all_day)
+  wait(2s)
+  stop(loader)
+  loader.stderr()
+}
+
+test "a label that the printer didn't take is printed by the next run" {
+  with_library("bo,x", () => {
+    insert(1, "A")
+    loader = start_command(all_day)
+    loader.close_output()
+    expect loader.wait_for_exit(5s) == 1
+
+    again = run_command(until_ten_past)
+    expect again.stdout.contains("Label 1, 2027-03-01\nCartridge A, slot 1\n1. Poems [x]\n")
+    expect not run_command(until_ten_past).stdout.contains("Label")
   })
 }
