@@ -7,7 +7,7 @@ import server/scenarios {
 
 with scenarios
 
-const folders = "--library lists --archive archive --rack rack --slots 3 --records records"
+const folders = "--library lists --archive archive --rack rack --slots 4 --records records"
 const until_ten_past = "{folders} --pickup 09:01:10 --margin 1m"
 const all_day = "{folders} --pickup 15:00"
 
@@ -261,5 +261,110 @@ test "a label that the printer didn't take is printed by the next run" {
     again = run_command(until_ten_past)
     expect again.stdout.contains("Label 1, 2027-03-01\nCartridge A, slot 1\n1. Poems [x]\n")
     expect not run_command(until_ten_past).stdout.contains("Label")
+  })
+}
+
+const all_wishes = "ann,s3 ann,x ann,s1 ann,s2 bo,s2 bo,s1"
+
+// Checks everything that was printed against what's on the cartridges, which are in these folders.
+// A label may have been printed again after a crash, but only as an exact copy.
+fn expect_right_mail(printed: Str, folders_by_serial: Map<Text, Path>) {
+  var labels = Set<Text>(), serials = Set<Text>(), mailed = Map<Text, List<Text>>()
+  for page in printed.split('\u{c}') {
+    if not page.contains("\nLabel ") or not labels.add(page) { continue }
+    lines = page.lines()
+    expect lines[3].starts_with("Label {labels.size},")
+    serial = lines[4].cut(',').0.trim_prefix("Cartridge ")
+    expect serials.add(serial)
+
+    folder = folders_by_serial[serial]
+    var names = List<Text>()
+    for at, line in lines[5..] {
+      id = (line.cut('[').1 else panic("each book has an id")).trim_suffix("]")
+      names.push("000{at + 1}-{id}.mp3")
+      expect read_file("{folder.display()}/{names[at]}") == id.pad_end(4, '.')
+      mailed.get_or_insert(lines[0], []).push(id)
+    }
+
+    expect files_in(folder) == "{names.join(" ")} cartridge.json"
+  }
+
+  expect mailed["Ann"].filter(id => id != "x").join(" ") == "s1 s2 s3" and mailed["Ann"].size == 4
+  expect mailed["Bo"].join(" ") == "s1 s2"
+}
+
+type Three = Int where 1 <= it <= 3
+type Tenths = Int where 0 <= it <= 12
+type Move = insert(slot: Three, cartridge: Three) | pull(slot: Three) | restart
+type Moves = List<(Move, Tenths)> where it.size <= 12
+
+test "however the staff swap cartridges, every label is right and every series is in order" (
+  moves: Moves,
+) {
+  set_time_limit(120s)
+  with_library(all_wishes, () => {
+    Exec.register("dd", Script { steps: [:sleep(300ms)] })
+    var places = Map<Text, Path>(), in_slot = Map<Int, Text>(), printed = ""
+    for number in 1..=3 {
+      insert(1, "C{number}", room_in_books: 2)
+      places["C{number}"] = "./C{number}"
+      move("rack/1", "./C{number}")
+    }
+
+    var loader = start_command(all_day)
+    for (step, pause) in moves {
+      match step {
+        :insert(slot, number) => {
+          serial = "C{number}"
+          if in_slot.has(slot) or in_slot.values().has(serial) { continue }
+          move("./{serial}", "rack/{slot}")
+          in_slot[slot] = serial
+        }
+        :pull(slot) => if in_slot.swap_remove(slot) is some(serial) {
+          move("rack/{slot}", "./{serial}")
+        }
+        :restart => {
+          loader.signal(:kill)
+          _ = loader.wait_for_exit(1s)
+          printed += loader.stdout()
+          loader = start_command(all_day)
+        }
+      }
+
+      wait(100ms * pause)
+    }
+
+    // Fresh cartridges then take whatever is left.
+    for slot, serial in in_slot { move("rack/{slot}", "./{serial}") }
+    for slot in 1..=3 {
+      insert(slot, "F{slot}", room_in_books: 4)
+      places["F{slot}"] = "rack/{slot}"
+    }
+
+    wait(5s)
+    stop(loader)
+    expect loader.stdout().ends_with(": 0 readers\n\u{c}")
+    expect_right_mail(printed + loader.stdout(), places)
+  })
+}
+
+test "whatever crashes or fails, the next run finishes the day with the right labels" {
+  set_time_limit(120s)
+  with_library(all_wishes, () => {
+    var places = Map<Text, Path>()
+    for slot in 1..=6 {
+      insert(slot, "C{slot}", room_in_books: 2)
+      places["C{slot}"] = "rack/{slot}"
+    }
+
+    first = simulate(() => run_command("{folders} --pickup 09:00:02 --margin 0s"))
+
+    // A failed fetch rightly leaves a cartridge part full, so there's one for each book if need be.
+    write_file("lists/readers.csv", "id,name,address,cartridges\nann,Ann,Elm St,4\nbo,Bo,Oak St,2")
+    second = start_command(all_day.replace("--slots 4", "--slots 6"))
+    wait(2s)
+    stop(second)
+    expect second.stdout().ends_with(": 0 readers\n\u{c}")
+    expect_right_mail(first.stdout + second.stdout(), places)
   })
 }
