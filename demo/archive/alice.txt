@@ -1,0 +1,1 @@
+A recording of Alice's Adventures in Wonderland.

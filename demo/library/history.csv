@@ -1,0 +1,2 @@
+reader,book
+R2,B1

@@ -1,0 +1,1 @@
+{"serial": "C101", "capacity": 60}

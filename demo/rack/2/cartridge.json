@@ -1,0 +1,1 @@
+{"serial": "C102", "capacity": 60}
