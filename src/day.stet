@@ -44,6 +44,7 @@ pub type Day {
   under_way: List<Load> = [],
   outgoing: Map<Text, Outgoing> = Map(),  // by serial
   largest_capacity: Size? = none,         // of the cartridges that were free to load
+  nothing_fits_in: Size = 0,              // this capacity, until a load ends or books are retried
   unavailable: Set<Text> = Set(),         // the books that couldn't be fetched
 }
 
@@ -90,7 +91,14 @@ pub fn Day.start_load(edit self, slot: Int, cartridge: Cartridge) -> Load? {
   if @under_way.any(load => load.serial == cartridge.serial) { return none }
 
   @largest_capacity = max(@largest_capacity else 0, cartridge.capacity)
-  load = try @next_load(slot, cartridge)
+
+  // A search that finds nothing visits every reader, so idle slots share the answer.
+  if cartridge.capacity <= @nothing_fits_in { return none }
+  load = @next_load(slot, cartridge) else {
+    @nothing_fits_in = cartridge.capacity
+    return none
+  }
+
   @under_way.push(load)
   load
 }
@@ -164,6 +172,7 @@ pub fn Day.give_up(edit self, load: Load, copy_failed: Bool) {
   }
 
   @under_way.retain(other => other.serial != load.serial)
+  @nothing_fits_in = 0
   if copy_failed { @accounts[load.reader].failed_copies += 1 }
 }
 
@@ -181,6 +190,7 @@ pub fn Day.mark_sent(edit self, shipment: Shipment) {
 
   load = shipment.load
   @under_way.retain(other => other.serial != load.serial)
+  @nothing_fits_in = 0
   @outgoing[load.serial] = Outgoing { label: shipment.number, slot: load.slot }
 
   // An old shipment's reader may have left the library.
@@ -235,4 +245,7 @@ pub fn Day.mark_left(edit self, serial: Str, date: Date) {
 // Keeps a book that couldn't be fetched out of new loads, until `retry_books`.
 pub fn Day.mark_unavailable(edit self, book: Str) { @unavailable.add(book) }
 
-pub fn Day.retry_books(edit self) { @unavailable.clear() }
+pub fn Day.retry_books(edit self) {
+  @unavailable.clear()
+  @nothing_fits_in = 0
+}

@@ -52,6 +52,11 @@ test "a reader whose wishes don't fit is passed over, and keeps their place" {
   expect summary(day.insert("B", 1000)) == "ann: huge"
 }
 
+test "a cartridge that nothing fits on doesn't stop a larger one" {
+  var day = day_with([reader("ann", "y")])
+  expect day.insert("A", 9) is none and summary(day.insert("B", 10)) == "ann: y"
+}
+
 test "a load that keeps failing doesn't hold up other readers" {
   var day = day_with([reader("ann", "y"), reader("bo", "x")])
   for copy_failed in [false, false, true, true] {
