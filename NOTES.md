@@ -14,3 +14,19 @@
 4. A cartridge that was pulled out early is erased before it's used again, and a labeled one isn't erased before it has had its chance to be mailed.
 5. A book is fetched once, however many slots need it.
 6. By pickup, every reader who is owed a cartridge has a label or is on the waiting list.
+
+## Other rules
+- Everyone gets one cartridge before anyone gets two. Among equals, whoever has gone longest without one is first, and then the order of readers.csv decides. A reader for whom nothing fits is passed over for that cartridge.
+- A reader keeps their place after a pull or one failed copy. After every second failed copy in a run they go behind the others, so that one bad load can't take every cartridge.
+- Wishes are taken in order, and one that doesn't fit is skipped for a smaller one. A wish for a late volume brings forward the earlier ones that are wished for.
+- A book counts as sent once it has a label. A wish for a book that was read or sent is ignored.
+- A series' name is compared without regard to case or extra spaces.
+- A bad row stops the run before it starts. That includes two books with one id, one file or one place in a series, and a wish from an unknown reader. A wish for an unknown book just stays unfilled, and an unknown reader's history is ignored.
+- A book that's missing from the archive or the wrong size is left out of loads, and is tried again within five minutes. The rest of the load goes without it.
+- "Fetched once" is for one run. The cache is emptied at the start and at the end.
+- A cartridge whose copy fails isn't tried again until it's taken out and put back. One with nothing to carry is left as it is, and gets a load if one turns up.
+- Slots are looked at twice a second. A pull that's undone between two looks may not be noticed, and the read-back then decides.
+- After a crash, the last label may be printed again, with the same number and words.
+- A run that starts after copying should have stopped loads nothing, and prints any label that's owed and the waiting list.
+- If the ledger or the printer fails, the run stops without a waiting list. The next run prints it.
+- A second run on the same rack or records is refused.

@@ -5,3 +5,4 @@ limits src/main.stet
   may read $--library, $--archive, /etc/localtime, /usr/share/zoneinfo
   may edit $--rack, $--records
   may run dd iflag=nocache count=0 status=none *
+  only src/rack may use programs
