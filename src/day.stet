@@ -205,13 +205,7 @@ fn add_ids(edit ids: Set<Text>, books: [Book]) {
     ids.has(id) == ((old ids).has(id) or books.any(book => book.id == id))
   }
 
-  for at, book in books {
-    invariant every id: Text {
-      ids.has(id) == ((old ids).has(id) or books[..at].any(added => added.id == id))
-    }
-
-    ids.add(book.id)
-  }
+  for book in books { ids.add(book.id) }
 }
 
 // Returns the number of the cartridge's label, if it may still be waiting for the mail.
