@@ -49,6 +49,14 @@ pub type Day {
 }
 
 pub fn Day.new(given: Library, today: Date) -> Day {
+  // Every reader starts with just their own wishes and history.
+  claim every id, _ in given.readers { result.accounts.has(id) }
+  claim every id, account in result.accounts {
+    given.readers.get(id) is some(reader)
+      and account.had == reader.has_read
+      and every book: Text { account.wishes.has(book) == reader.wishes.has(book) }
+  }
+
   var accounts = Map<Text, Account>()
   for id, reader in given.readers {
     wishes = loads.in_reading_order(given.catalog, reader.wishes)
@@ -65,6 +73,9 @@ spec fn Day.is_fit_to_send(self, load: Load, cartridge: Cartridge) -> Bool {
     and not load.books.is_empty()
     and load.books.sum(book => book.size) <= cartridge.capacity
     and loads.keeps_series_order(@catalog, account.had, load.books)
+    and (every i in 0..load.books.size {
+      every j in 0..i { load.books[j].id != load.books[i].id }
+    })
     and every book in load.books { account.wishes.has(book.id) and not account.had.has(book.id) }
 }
 

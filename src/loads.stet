@@ -43,12 +43,20 @@ pub fn choose(books: Catalog, had: Set<Text>, wishes: [Book], capacity: Size) ->
 // Moves each wish's earlier volumes ahead of it, if they're wished for too, so that `choose` can
 // put them on one cartridge. It drops repeats.
 pub fn in_reading_order(books: Catalog, wishes: [Text]) -> List<Text> {
+  claim every id: Text { result.has(id) == wishes.has(id) }
+
   wished = Set.of(wishes)
   var ordered = Set<Text>()
-  for id in wishes {
+  for at, id in wishes {
+    invariant every placed in ordered { wishes.has(placed) }
+    invariant every done in wishes[..at] { ordered.has(done) }
+
     if ordered.has(id) { continue }
     before = if books.books.get(id) is some(book) { books.volumes_before(book) } else { [] }
     for earlier in before {
+      invariant every placed in ordered { wishes.has(placed) }
+      invariant every done in wishes[..at] { ordered.has(done) }
+
       if wished.has(earlier.id) { ordered.add(earlier.id) }
     }
 
