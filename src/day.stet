@@ -47,12 +47,26 @@ pub type Day {
   nothing_fits_in: Size = 0,              // this capacity, until a load ends or books are retried
   unavailable: Set<Text> = Set(),         // the books that couldn't be fetched
 }
+  // The lists stay as they were read, so the claims below are about the library's own facts.
+  claim every method {
+    @today == old @today
+      and identical(@catalog, old @catalog)
+      and (every id, _ in old @accounts { @accounts.has(id) })
+      and every id, account in @accounts {
+        (old @accounts).get(id) is some(before)
+          and identical(account.reader, before.reader)
+          and account.wishes == before.wishes
+      }
+  }
 
 pub fn Day.new(given: Library, today: Date) -> Day {
-  // Every reader starts with just their own wishes and history.
+  claim result.today == today and identical(result.catalog, given.catalog)
+
+  // Every reader starts with just their own details, wishes and history.
   claim every id, _ in given.readers { result.accounts.has(id) }
   claim every id, account in result.accounts {
     given.readers.get(id) is some(reader)
+      and identical(account.reader, reader)
       and account.had == reader.has_read
       and every book: Text { account.wishes.has(book) == reader.wishes.has(book) }
   }
@@ -66,11 +80,15 @@ pub fn Day.new(given: Library, today: Date) -> Day {
   Day { today, catalog: given.catalog, accounts }
 }
 
-// The books are whole, wished for, new to the reader, and in order after what they've had.
+// The load is addressed to its reader. Its books are the catalog's own entries, whole, wished for,
+// new to the reader, and in order after what they've had.
 spec fn Day.is_fit_to_send(self, load: Load, cartridge: Cartridge) -> Bool {
   account = @accounts.get(load.reader) else return false
   load.serial == cartridge.serial
+    and load.name == account.reader.name
+    and load.address == account.reader.address
     and not load.books.is_empty()
+    and (every book in load.books { @catalog.books.get(book.id) == book })
     and load.books.sum(book => book.size) <= cartridge.capacity
     and loads.keeps_series_order(@catalog, account.had, load.books)
     and (every i in 0..load.books.size {
@@ -82,7 +100,7 @@ spec fn Day.is_fit_to_send(self, load: Load, cartridge: Cartridge) -> Bool {
 // Chooses a load for the first reader in line who has one that fits. Its books are reserved until
 // it's given up or sent.
 pub fn Day.start_load(edit self, slot: Int, cartridge: Cartridge) -> Load? {
-  claim if result is some(load) { @is_fit_to_send(load, cartridge) }
+  claim if result is some(load) { load.slot == slot and @is_fit_to_send(load, cartridge) }
   claim if @outgoing.has(cartridge.serial) { result is none }
 
   // Two slots never work on one cartridge, or on the same book for the same reader.
@@ -115,7 +133,7 @@ pub fn Day.start_load(edit self, slot: Int, cartridge: Cartridge) -> Load? {
 }
 
 fn Day.next_load(self, slot: Int, cartridge: Cartridge) -> Load? {
-  claim if result is some(load) { @is_fit_to_send(load, cartridge) }
+  claim if result is some(load) { load.slot == slot and @is_fit_to_send(load, cartridge) }
   claim if result is some(load) {
     every book in load.books { not @is_reserved(load.reader, book.id) }
   }
@@ -156,7 +174,8 @@ fn Day.line(self) -> List<Text> {
 // Returns the wishes that aren't filled, aren't being filled, and can be fetched.
 fn Day.open_wishes(self, reader: Str) -> List<Book> {
   claim every book in result {
-    @accounts[reader].wishes.has(book.id)
+    @catalog.books.get(book.id) == book
+      and @accounts[reader].wishes.has(book.id)
       and not @accounts[reader].had.has(book.id)
       and not @is_reserved(reader, book.id)
   }
