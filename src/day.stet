@@ -59,6 +59,26 @@ pub type Day {
       }
   }
 
+  // Only a label makes a book or a cartridge count as sent. A failed copy never does.
+  claim every method except [mark_sent] {
+    every id, account in @accounts {
+      (old @accounts).get(id) is some(before)
+        and account.had == before.had
+        and account.sent_today == before.sent_today
+    }
+  }
+
+  // Nobody would be over their allowance, even if every load that's under way got its label. One
+  // with no load may be over it, since the allowance can be lowered between runs.
+  claim every id, account in @accounts {
+    loads_for(@under_way, id) == 0
+      or account.sent_today + loads_for(@under_way, id) <= account.reader.cartridges_per_day
+  }
+
+spec fn loads_for(under_way: [Load], reader: Str) -> Int {
+  under_way.count(load => load.reader == reader)
+}
+
 pub fn Day.new(given: Library, today: Date) -> Day {
   claim result.today == today and identical(result.catalog, given.catalog)
 
@@ -68,6 +88,7 @@ pub fn Day.new(given: Library, today: Date) -> Day {
     given.readers.get(id) is some(reader)
       and identical(account.reader, reader)
       and account.had == reader.has_read
+      and account.sent_today == 0
       and every book: Text { account.wishes.has(book) == reader.wishes.has(book) }
   }
 
@@ -95,6 +116,11 @@ spec fn Day.is_fit_to_send(self, load: Load, cartridge: Cartridge) -> Bool {
       every j in 0..i { load.books[j].id != load.books[i].id }
     })
     and every book in load.books { account.wishes.has(book.id) and not account.had.has(book.id) }
+}
+
+spec fn Day.has_allowance(self, reader: Str) -> Bool {
+  account = @accounts.get(reader) else return false
+  account.sent_today + loads_for(@under_way, reader) < account.reader.cartridges_per_day
 }
 
 // Chooses a load for the first reader in line who has one that fits. Its books are reserved until
@@ -135,7 +161,8 @@ pub fn Day.start_load(edit self, slot: Int, cartridge: Cartridge) -> Load? {
 fn Day.next_load(self, slot: Int, cartridge: Cartridge) -> Load? {
   claim if result is some(load) { load.slot == slot and @is_fit_to_send(load, cartridge) }
   claim if result is some(load) {
-    every book in load.books { not @is_reserved(load.reader, book.id) }
+    @has_allowance(load.reader)
+      and every book in load.books { not @is_reserved(load.reader, book.id) }
   }
 
   for id in @line() {
@@ -154,6 +181,8 @@ fn Day.next_load(self, slot: Int, cartridge: Cartridge) -> Load? {
 // and whoever has gone longest without one is first. A reader keeps their place after one failed
 // copy, but not after two, or a load that can't be copied would take every cartridge.
 fn Day.line(self) -> List<Text> {
+  claim every id in result { @has_allowance(id) }
+
   var line = List<((Int, Int, Int), Str)>()
   for id, account in @accounts {
     cartridges = account.sent_today + @under_way.count(load => load.reader == id)
@@ -196,17 +225,15 @@ fn Day.is_reserved(self, reader: Str, id: Str) -> Bool {
 
 // Frees the books of a load that won't be sent.
 pub fn Day.give_up(edit self, load: Load, copy_failed: Bool) {
-  // A failed copy never counts as sent.
-  claim every id, account in @accounts {
-    (old @accounts).get(id) is some(before) and account.had == before.had
-  }
-
   @under_way.retain(other => other.serial != load.serial)
   @nothing_fits_in = 0
   if copy_failed { @accounts[load.reader].failed_copies += 1 }
 }
 
+// Takes a load that's under way, or one from the ledger before any is.
 pub fn Day.mark_sent(edit self, shipment: Shipment) {
+  require @under_way.is_empty() or @under_way.has(shipment.load)
+
   // Just these books count as sent, and just to this reader.
   claim every id, account in @accounts {
     (old @accounts).get(id) is some(before) and every book: Text {
@@ -214,6 +241,20 @@ pub fn Day.mark_sent(edit self, shipment: Shipment) {
         == (before.had.has(book)
           or (id == shipment.load.reader and shipment.load.books.any(sent => sent.id == book)))
     }
+  }
+
+  // A cartridge counts once, against its own reader and its own day.
+  claim every id, account in @accounts {
+    (old @accounts).get(id) is some(before)
+      and account.sent_today
+        == before.sent_today
+          + if id == shipment.load.reader and shipment.date == @today { 1 } else { 0 }
+  }
+
+  // A new label never takes its reader over their allowance.
+  claim if (old @under_way).has(shipment.load)
+      and @accounts.get(shipment.load.reader) is some(account) {
+    account.sent_today <= account.reader.cartridges_per_day
   }
 
   claim @outgoing.has(shipment.load.serial)
