@@ -68,11 +68,23 @@ pub type Day {
     }
   }
 
+  // A load's books stay reserved until it's given up or sent.
+  claim every method except [start_load, give_up, mark_sent] { @under_way == old @under_way }
+
   // Nobody would be over their allowance, even if every load that's under way got its label. One
   // with no load may be over it, since the allowance can be lowered between runs.
   claim every id, account in @accounts {
     loads_for(@under_way, id) == 0
       or account.sent_today + loads_for(@under_way, id) <= account.reader.cartridges_per_day
+  }
+
+  // A load is still right for its reader when its label comes, whatever other slots did meanwhile.
+  claim every load in @under_way {
+    @accounts.get(load.reader) is some(account) and account.may_be_sent(load, @catalog)
+  }
+
+  claim every load in @under_way {
+    every other in @under_way { other == load or are_apart(load, other) }
   }
 
 spec fn loads_for(under_way: [Load], reader: Str) -> Int {
@@ -101,21 +113,34 @@ pub fn Day.new(given: Library, today: Date) -> Day {
   Day { today, catalog: given.catalog, accounts }
 }
 
-// The load is addressed to its reader. Its books are the catalog's own entries, whole, wished for,
-// new to the reader, and in order after what they've had.
-spec fn Day.is_fit_to_send(self, load: Load, cartridge: Cartridge) -> Bool {
-  account = @accounts.get(load.reader) else return false
-  load.serial == cartridge.serial
-    and load.name == account.reader.name
-    and load.address == account.reader.address
+// The load is addressed to this reader. Its books are the catalog's own entries, wished for, new to
+// the reader, and in order after what they've had.
+spec fn Account.may_be_sent(self, load: Load, books: Catalog) -> Bool {
+  load.name == @reader.name
+    and load.address == @reader.address
     and not load.books.is_empty()
-    and (every book in load.books { @catalog.books.get(book.id) == book })
-    and load.books.sum(book => book.size) <= cartridge.capacity
-    and loads.keeps_series_order(@catalog, account.had, load.books)
+    and (every book in load.books { books.books.get(book.id) == book })
+    and loads.keeps_series_order(books, @had, load.books)
     and (every i in 0..load.books.size {
       every j in 0..i { load.books[j].id != load.books[i].id }
     })
-    and every book in load.books { account.wishes.has(book.id) and not account.had.has(book.id) }
+    and every book in load.books { @wishes.has(book.id) and not @had.has(book.id) }
+}
+
+// The load is right for its reader, and fits on this cartridge whole.
+spec fn Day.is_fit_to_send(self, load: Load, cartridge: Cartridge) -> Bool {
+  account = @accounts.get(load.reader) else return false
+  account.may_be_sent(load, @catalog)
+    and load.serial == cartridge.serial
+    and load.books.sum(book => book.size) <= cartridge.capacity
+}
+
+// The two loads are on different cartridges, and don't have the same book for the same reader.
+spec fn are_apart(one: Load, other: Load) -> Bool {
+  one.serial != other.serial
+    and (one.reader != other.reader or every book in one.books {
+      every theirs in other.books { theirs.id != book.id }
+    })
 }
 
 spec fn Day.has_allowance(self, reader: Str) -> Bool {
@@ -131,12 +156,7 @@ pub fn Day.start_load(edit self, slot: Int, cartridge: Cartridge) -> Load? {
 
   // Two slots never work on one cartridge, or on the same book for the same reader.
   claim if result is some(load) {
-    every other in old @under_way {
-      other.serial != load.serial
-        and (other.reader != load.reader or every book in load.books {
-          every theirs in other.books { theirs.id != book.id }
-        })
-    }
+    every other in old @under_way { are_apart(load, other) }
   }
 
   claim @under_way == if result is some(load) { old @under_way + [load] } else { old @under_way }
@@ -225,6 +245,8 @@ fn Day.is_reserved(self, reader: Str, id: Str) -> Bool {
 
 // Frees the books of a load that won't be sent.
 pub fn Day.give_up(edit self, load: Load, copy_failed: Bool) {
+  claim @under_way == (old @under_way).filter(other => other.serial != load.serial)
+
   @under_way.retain(other => other.serial != load.serial)
   @nothing_fits_in = 0
   if copy_failed { @accounts[load.reader].failed_copies += 1 }
@@ -257,6 +279,7 @@ pub fn Day.mark_sent(edit self, shipment: Shipment) {
     account.sent_today <= account.reader.cartridges_per_day
   }
 
+  claim @under_way == (old @under_way).filter(other => other.serial != shipment.load.serial)
   claim @outgoing.has(shipment.load.serial)
 
   load = shipment.load
