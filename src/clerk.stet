@@ -49,6 +49,14 @@ pub fn Clerk.finish(edit self) {
 }
 
 fn Clerk.handle(edit self, job: Job) {
+  // A cartridge only goes on record as having left if a slot said so, and never under an earlier
+  // date, which would free it too soon.
+  claim before Ledger.add(_, entry) {
+    if entry is :left_slot(left) {
+      job is :note_left_slot(serial) and left.serial == serial and left.date == old @today
+    }
+  }
+
   match job {
     :label(verified) => @ship(verified)
     :note_left_slot(serial) => @ledger.add(:left_slot(LeftSlot { serial, date: @today }))

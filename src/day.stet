@@ -38,7 +38,7 @@ type Account {
 type Outgoing { label: Int, slot: Int, has_left_slot: Bool = false }
 
 pub type Day {
-  today: Date,
+  pub readonly today: Date,
   catalog: Catalog,
   accounts: Map<Text, Account>,
   under_way: List<Load> = [],
@@ -86,6 +86,14 @@ pub type Day {
   claim every load in @under_way {
     every other in @under_way { other == load or are_apart(load, other) }
   }
+
+  // A cartridge that's kept for the mail is never being loaded, and only `mark_left` can free it.
+  claim every load in @under_way { not @outgoing.has(load.serial) }
+  claim every method except [mark_left] {
+    every serial, _ in old @outgoing { @outgoing.has(serial) }
+  }
+
+  claim every method except [mark_sent, see, mark_left] { identical(@outgoing, old @outgoing) }
 
 spec fn loads_for(under_way: [Load], reader: Str) -> Int {
   under_way.count(load => load.reader == reader)
@@ -280,7 +288,13 @@ pub fn Day.mark_sent(edit self, shipment: Shipment) {
   }
 
   claim @under_way == (old @under_way).filter(other => other.serial != shipment.load.serial)
-  claim @outgoing.has(shipment.load.serial)
+
+  // This cartridge is now kept for the mail, and the others stay as they were.
+  claim @outgoing.get(shipment.load.serial)
+    == Outgoing { label: shipment.number, slot: shipment.load.slot, has_left_slot: false }
+  claim every other: Text {
+    other == shipment.load.serial or @outgoing.get(other) == (old @outgoing).get(other)
+  }
 
   load = shipment.load
   @under_way.retain(other => other.serial != load.serial)
@@ -308,6 +322,12 @@ pub fn Day.label_on(self, serial: Str) -> Int? { @outgoing.get(serial)?.label }
 // Takes note of what's in a slot, and returns the labeled cartridges that this shows have left
 // theirs: one whose slot holds something else, or one that has turned up in another slot.
 pub fn Day.see(edit self, slot: Int, in_slot: Text?) -> List<Text> {
+  // A cartridge is never said to have left a slot that it's in, or that wasn't looked at.
+  claim every serial in result {
+    (old @outgoing).get(serial) is some(cartridge)
+      and if in_slot == serial { cartridge.slot != slot } else { cartridge.slot == slot }
+  }
+
   var left = List<Text>()
   for serial, cartridge in @outgoing {
     if not cartridge.has_left_slot and (cartridge.slot == slot) != (in_slot == serial) {
@@ -321,7 +341,10 @@ pub fn Day.see(edit self, slot: Int, in_slot: Text?) -> List<Text> {
 
 // A cartridge that left its slot before today has been mailed, so it's free to use when it's back.
 pub fn Day.mark_left(edit self, serial: Str, date: Date) {
-  claim if date >= @today and (old @outgoing).has(serial) { @outgoing.has(serial) }
+  claim @outgoing.has(serial) == ((old @outgoing).has(serial) and date >= @today)
+  claim every other: Text {
+    other == serial or @outgoing.get(other) == (old @outgoing).get(other)
+  }
 
   if date < @today {
     @outgoing.swap_remove(serial)

@@ -9,7 +9,7 @@ import ./cache { FetchList, Fetches }
 import ./clerk { Clerk, Paperwork, Tray }
 import ./day { Day }
 import ./desk { Desk, plan_changed }
-import ./ledger
+import ./ledger { Entry }
 import ./library { Library, Lists }
 import ./slots { Slot }
 
@@ -32,10 +32,8 @@ pub fn Shift.run(self) {
   _rack_lock = io.lock("{@rack}/", 0s) catch io.Error { reason: :busy, .. } { fail in_use(@rack) }
 
   io.make_folders("{@records}/labels")
-  history = ledger.open("{@records}/ledger.jsonl", entry => match entry {
-    :verified(shipment) => plan.mark_sent(shipment)
-    :left_slot(left) => plan.mark_left(left.serial, left.date)
-    :printed(_) => {}
+  history = ledger.open("{@records}/ledger.jsonl", entry => {
+    replay(edit plan, entry)
   }) catch io.Error { reason: :busy, .. } {
     fail in_use(@records)
   }
@@ -52,6 +50,23 @@ pub fn Shift.run(self) {
       office.finish()
       io.remove_tree(@cache_folder())
     })
+  }
+}
+
+fn replay(edit plan: Day, entry: Entry) {
+  // A cartridge is kept from its label until the ledger says that it left on an earlier day.
+  claim every serial: Text {
+    (plan.label_on(serial) is not none) == match entry {
+      :verified(shipment) if shipment.load.serial == serial => true
+      :left_slot(left) if left.serial == serial and left.date < plan.today => false
+      else => (old plan).label_on(serial) is not none
+    }
+  }
+
+  match entry {
+    :verified(shipment) => plan.mark_sent(shipment)
+    :left_slot(left) => plan.mark_left(left.serial, left.date)
+    :printed(_) => {}
   }
 }
 

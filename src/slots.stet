@@ -47,6 +47,19 @@ fn Slot.wait_for_change(self, contents: Contents) -> Bool {
 }
 
 fn Slot.note_departures(self, contents: Contents) {
+  // Only a slot that's plainly empty, or plainly holds a cartridge, counts as seen.
+  claim before Desk.see(slot, seen) {
+    slot == @number and match contents {
+      :empty => seen is none
+      :cartridge(cartridge) => seen == cartridge.serial
+      :unreadable(_) => false
+    }
+  }
+
+  claim before Paperwork.add(job) {
+    job is :note_left_slot(serial) and any Desk.see returned left { left.has(serial) }
+  }
+
   in_slot: Text? = match contents {
     :empty => none
     :cartridge(cartridge) => cartridge.serial
