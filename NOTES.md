@@ -4,7 +4,7 @@
 - **Does a wish for volume 3 ask for volumes 1 and 2?** Taken as no, since loads come from wish lists. The wish is held, and the waiting list names the volume that's in the way.
 - **Does a volume that the catalog lacks hold up the later ones?** Taken as no, since it could never be sent.
 - **Who is "still waiting"?** Taken as a reader who has an unfilled wish and got fewer cartridges today than they're allowed.
-- **How is a returned cartridge told from one that was never mailed?** The spec has no check-in. A labeled cartridge is left alone until the day after it's seen to leave its slot, and is then taken as returned. So one that misses the mail has to stay in its slot or out of the rack.
+- **How is a returned cartridge told from one that was never mailed?** The spec has no check-in. A labeled cartridge is left alone until the day after it's seen to leave the rack, and is then taken as returned. If it's seen in any slot again before that, it wasn't mailed, and has to leave again. One that's taken out, misses the mail and isn't seen again until a later day is still taken as returned, and is erased.
 - **What are the rack, the archive and the printer?** Taken as a folder for each slot, a folder with one file for each book, and standard output.
 
 ## Rules that must always hold

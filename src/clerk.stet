@@ -3,7 +3,7 @@
 import io
 import tasks
 import time { Date }
-import ./day { Shipment }
+import ./day { PutBack, Shipment }
 import ./desk { Desk, plan_changed }
 import ./ledger { Ledger, LeftSlot, Printed }
 import ./paper
@@ -11,7 +11,7 @@ import ./rack { Verified }
 
 const handed_in = tasks.Notify.new()
 
-pub type Job = label(Verified) | note_left_slot(serial: Text)
+pub type Job = label(Verified) | note_left_slot(serial: Text) | note_put_back(PutBack)
 pub type Tray { jobs: Deque<Job> }
 
 pub shared port Paperwork = Tray { add, next }
@@ -57,9 +57,14 @@ fn Clerk.handle(edit self, job: Job) {
     }
   }
 
+  claim if succeeds and job is :note_put_back(back) {
+    any Ledger.add(_, entry) returned _ { entry == :put_back(back) }
+  }
+
   match job {
     :label(verified) => @ship(verified)
     :note_left_slot(serial) => @ledger.add(:left_slot(LeftSlot { serial, date: @today }))
+    :note_put_back(back) => @ledger.add(:put_back(back))
   }
 }
 

@@ -34,8 +34,12 @@ type Account {
   failed_copies: Int = 0,
 }
 
-// A labeled cartridge that may not have been mailed yet, and so mustn't be erased.
-type Outgoing { label: Int, slot: Int, has_left_slot: Bool = false }
+// A labeled cartridge that may not have been mailed yet, and so mustn't be erased. It has no slot
+// while it's out of the rack.
+type Outgoing { label: Int, slot: Int? }
+
+// A labeled cartridge that's in the rack again, or in another slot, and so wasn't mailed after all.
+pub data PutBack { serial: Text, label: Int, slot: Int }
 
 pub type Day {
   pub readonly today: Date,
@@ -93,7 +97,9 @@ pub type Day {
     every serial, _ in old @outgoing { @outgoing.has(serial) }
   }
 
-  claim every method except [mark_sent, see, mark_left] { identical(@outgoing, old @outgoing) }
+  claim every method except [mark_sent, see, mark_left, mark_put_back] {
+    identical(@outgoing, old @outgoing)
+  }
 
 spec fn loads_for(under_way: [Load], reader: Str) -> Int {
   under_way.count(load => load.reader == reader)
@@ -291,7 +297,7 @@ pub fn Day.mark_sent(edit self, shipment: Shipment) {
 
   // This cartridge is now kept for the mail, and the others stay as they were.
   claim @outgoing.get(shipment.load.serial)
-    == Outgoing { label: shipment.number, slot: shipment.load.slot, has_left_slot: false }
+    == Outgoing { label: shipment.number, slot: shipment.load.slot }
   claim every other: Text {
     other == shipment.load.serial or @outgoing.get(other) == (old @outgoing).get(other)
   }
@@ -319,20 +325,22 @@ fn add_ids(edit ids: Set<Text>, books: [Book]) {
 // Returns the number of the cartridge's label, if it may still be waiting for the mail.
 pub fn Day.label_on(self, serial: Str) -> Int? { @outgoing.get(serial)?.label }
 
-// Takes note of what's in a slot, and returns the labeled cartridges that this shows have left
-// theirs: one whose slot holds something else, or one that has turned up in another slot.
+// Takes note of what's in a slot, and returns the labeled cartridges that this shows have left it.
 pub fn Day.see(edit self, slot: Int, in_slot: Text?) -> List<Text> {
-  // A cartridge is never said to have left a slot that it's in, or that wasn't looked at.
-  claim every serial in result {
-    (old @outgoing).get(serial) is some(cartridge)
-      and if in_slot == serial { cartridge.slot != slot } else { cartridge.slot == slot }
+  claim every serial: Text {
+    result.has(serial)
+      == ((old @outgoing).get(serial) is some(cartridge)
+        and cartridge.slot == slot
+        and in_slot != serial)
+  }
+
+  claim every serial: Text {
+    result.has(serial) or @outgoing.get(serial) == (old @outgoing).get(serial)
   }
 
   var left = List<Text>()
   for serial, cartridge in @outgoing {
-    if not cartridge.has_left_slot and (cartridge.slot == slot) != (in_slot == serial) {
-      left.push(serial)
-    }
+    if cartridge.slot == slot and in_slot != serial { left.push(serial) }
   }
 
   for serial in left { @mark_left(serial, @today) }
@@ -349,8 +357,25 @@ pub fn Day.mark_left(edit self, serial: Str, date: Date) {
   if date < @today {
     @outgoing.swap_remove(serial)
   } else if edit @outgoing.get(serial) is some(cartridge) {
-    cartridge.has_left_slot = true
+    cartridge.slot = none
   }
+}
+
+// Keeps the cartridge until it leaves this slot too. Returns false if it was already known to be
+// there. It has to be one that's being kept, unless this is from the ledger.
+pub fn Day.mark_put_back(edit self, back: PutBack) -> Bool {
+  require @under_way.is_empty() or @outgoing.has(back.serial)
+
+  claim @outgoing.get(back.serial) == Outgoing { label: back.label, slot: back.slot }
+  claim result == (@outgoing.get(back.serial) != (old @outgoing).get(back.serial))
+  claim every other: Text {
+    other == back.serial or @outgoing.get(other) == (old @outgoing).get(other)
+  }
+
+  kept = Outgoing { label: back.label, slot: back.slot }
+  if @outgoing.get(back.serial) == kept { return false }
+  @outgoing[back.serial] = kept
+  true
 }
 
 // Keeps a book that couldn't be fetched out of new loads, until `retry_books`.

@@ -87,8 +87,17 @@ test "a labeled cartridge isn't loaded again on the day that it leaves its slot"
   expect day.see(1, "A").is_empty() and day.see(2, none).is_empty()
   expect day.label_on("A") == 1 and day.insert("A") is none
 
-  (slot, in_slot) = each<(Int, Text?)>((1, none), (1, "B"), (2, "A"))
-  expect day.see(slot, in_slot) == ids("A") and day.see(slot, in_slot).is_empty()
+  in_slot = each<Text?>(none, "B")
+  expect day.see(1, in_slot) == ids("A") and day.see(1, in_slot).is_empty()
+  expect day.insert("A") is none
+}
+
+test "a labeled cartridge that's moved to another slot has to leave that one" {
+  var day = day_with([reader("ann", "x"), reader("bo", "x")])
+  day.send(day.must_load("A"))
+  back = PutBack { serial: "A", label: 1, slot: 2 }
+  expect day.see(2, "A").is_empty() and day.mark_put_back(back) and not day.mark_put_back(back)
+  expect day.see(1, none).is_empty() and day.see(2, none) == ids("A")
   expect day.insert("A") is none
 }
 

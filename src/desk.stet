@@ -10,6 +10,7 @@ pub shared port Desk = Day {
   retry_books,
   label_on,
   see,
+  mark_put_back,
   waiting_list,
 }
 

@@ -2,11 +2,11 @@
 import io
 import json { Json }
 import time { Date }
-import ./day { Shipment }
+import ./day { PutBack, Shipment }
 
 // A shipment is recorded before its label is printed, so no label exists that a crash could make
 // the program forget.
-pub type Entry = verified(Shipment) | printed(Printed) | left_slot(LeftSlot)
+pub type Entry = verified(Shipment) | printed(Printed) | left_slot(LeftSlot) | put_back(PutBack)
 pub data Printed { number: Int }
 pub data LeftSlot { serial: Text, date: Date }
 
@@ -68,6 +68,6 @@ fn Ledger.track(edit self, entry: Entry) {
       @unprinted.push(shipment)
     }
     :printed(label) => @unprinted.retain(shipment => shipment.number != label.number)
-    :left_slot(_) => {}
+    :left_slot(_) | :put_back(_) => {}
   }
 }

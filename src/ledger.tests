@@ -12,6 +12,7 @@ fn entries() -> List<Entry> {
     :verified(shipment(1)),
     :printed(Printed { number: 1 }),
     :left_slot(LeftSlot { serial: "A", date: january(7) }),
+    :put_back(PutBack { serial: "A", label: 1, slot: 2 }),
     :verified(shipment(2)),
   ]
 }
@@ -41,7 +42,7 @@ test "a torn last entry is dropped, and the next one follows the entry before" {
   Fs.files["ledger"].truncate(size - lost)
 
   write([:printed(Printed { number: 9 })])
-  kept = if lost == 1 { 4 } else { 3 }  // An entry that only lost its newline is whole.
+  kept = if lost == 1 { 5 } else { 4 }  // An entry that only lost its newline is whole.
   expect replayed() == entries()[..kept] + [:printed(Printed { number: 9 })]
 }
 

@@ -238,9 +238,35 @@ test "a labeled cartridge is kept until it has left, and reused when it comes ba
     expect shift_messages() == "slot 1: A already has label 1; mail it\n"
     expect files_in("rack/1") == "0001-s1.mp3 cartridge.json"
 
+    // It was put back, so it still hasn't been mailed.
     move_clock(24h)
+    expect shift_messages() == "slot 1: A already has label 1; mail it\n"
+    move("rack/1", "mail")
+    _ = shift_messages()
+
+    move_clock(24h)
+    move("mail", "rack/1")
     expect shift_messages().contains("A is ready to mail, with label 2")
     expect files_in("rack/1") == "0001-s2.mp3 cartridge.json"
+  })
+}
+
+test "a labeled cartridge that's reseated or moved, and stays in the rack overnight, is kept" {
+  with_library("bo,s1 bo,s2", () => {
+    insert(1, "A")
+    loader = start_command(all_day)
+    expect hears(loader, "A is ready")
+
+    (slot, time_out_of_rack) = each((1, 1s), (2, 1s), (2, 0s))
+    move("rack/1", "pulled")
+    wait(time_out_of_rack)
+    move("pulled", "rack/{slot}")
+    expect hears(loader, "slot {slot}: A already has label 1; mail it")
+    stop(loader)
+
+    move_clock(24h)
+    expect shift_messages() == "slot {slot}: A already has label 1; mail it\n"
+    expect files_in("rack/{slot}") == "0001-s1.mp3 cartridge.json"
   })
 }
 

@@ -54,10 +54,12 @@ pub fn Shift.run(self) {
 }
 
 fn replay(edit plan: Day, entry: Entry) {
-  // A cartridge is kept from its label until the ledger says that it left on an earlier day.
+  // A cartridge is kept from its label, or from being put back, until the ledger says that it left
+  // on an earlier day.
   claim every serial: Text {
     (plan.label_on(serial) is not none) == match entry {
       :verified(shipment) if shipment.load.serial == serial => true
+      :put_back(back) if back.serial == serial => true
       :left_slot(left) if left.serial == serial and left.date < plan.today => false
       else => (old plan).label_on(serial) is not none
     }
@@ -66,6 +68,7 @@ fn replay(edit plan: Day, entry: Entry) {
   match entry {
     :verified(shipment) => plan.mark_sent(shipment)
     :left_slot(left) => plan.mark_left(left.serial, left.date)
+    :put_back(back) => _ = plan.mark_put_back(back)
     :printed(_) => {}
   }
 }

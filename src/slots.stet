@@ -3,7 +3,7 @@ import io
 import tasks
 import ./cache
 import ./clerk { Paperwork }
-import ./day { Cartridge, Load }
+import ./day { Cartridge, Load, PutBack }
 import ./desk { Desk, plan_changed }
 import ./rack { Contents }
 
@@ -77,7 +77,7 @@ fn Slot.serve(self, contents: Contents) -> Outcome {
       match @wait_for_step(cartridge) else return :was_idle {
         :load(load) => if @carry_out(cartridge, load) is some(outcome) { return outcome }
         :keep_for_mail(label) => {
-          @say("{cartridge.serial} already has label {label}; mail it")
+          @keep_for_mail(cartridge, label)
           break
         }
       }
@@ -85,6 +85,13 @@ fn Slot.serve(self, contents: Contents) -> Outcome {
   }
 
   :settled
+}
+
+// If the ledger's last word were that it had left, tomorrow's run would erase it.
+fn Slot.keep_for_mail(self, cartridge: Cartridge, label: Int) {
+  back = PutBack { serial: cartridge.serial, label, slot: @number }
+  if Desk.mark_put_back(back) { Paperwork.add(:note_put_back(back)) }
+  @say("{cartridge.serial} already has label {label}; mail it")
 }
 
 // Returns none if it's canceled.
