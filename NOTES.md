@@ -29,4 +29,4 @@
 - After a crash, the last label may be printed again, with the same number and words.
 - A run that starts after copying should have stopped loads nothing, and prints any label that's owed and the waiting list.
 - If the ledger or the printer fails, the run stops without a waiting list. The next run prints it.
-- A second run on the same rack or records is refused.
+- A second run on the same rack or records is refused. So is one that has another of its folders inside the rack or the cache.

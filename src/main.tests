@@ -91,6 +91,19 @@ test "a run that can't start says why, and touches no cartridge" {
   })
 }
 
+test "no folder that has to be kept may be in the cache" {
+  with_library("bo,x", () => {
+    (option, folder) = each(("--rack", "rack"), ("--archive", "archive"), ("--library", "lists"))
+    write_file("records/cache/README", "")
+    move("./{folder}", "records/cache/inner")
+    before = files_in("records/cache/inner")
+
+    refused = run_command(all_day.replace("{option} {folder}", "{option} records/cache/inner"))
+    expect refused.exit_code == 1 and refused.stderr.ends_with("which gets erased\n")
+    expect files_in("records/cache/inner") == before
+  })
+}
+
 test "two runs never share a rack or a ledger" {
   with_library("bo,x", () => {
     write_file("other/README", "")

@@ -88,12 +88,13 @@ fn Shift.read_library(self) -> Library {
 
 fn Shift.check_folders(self) {
   _ = io.Folder.open_to_read(@archive)
-  for erased in [@rack, @cache_folder()] {
-    for kept in [@lists, @archive, @records] {
-      if io.is_within(kept, erased) {
-        fail error.other("{kept.display()} can't be in {erased.display()}, which gets erased")
-      }
-    }
+  for kept in [@lists, @archive, @records] { check_outside(kept, erased: @rack) }
+  for kept in [@lists, @archive, @records, @rack] { check_outside(kept, erased: @cache_folder()) }
+}
+
+fn check_outside(kept: Path, erased: Path) {
+  if io.is_within(kept, erased) {
+    fail error.other("{kept.display()} can't be in {erased.display()}, which gets erased")
   }
 }
 
