@@ -3,7 +3,7 @@ part waiting
 
 import json { Json }
 import time { Date }
-import ./catalog { Book, Catalog }
+import ./catalog { Book, Catalog, comes_before }
 import ./library { Library, Line, Reader }
 import ./loads
 
@@ -101,6 +101,43 @@ pub type Day {
     identical(@outgoing, old @outgoing)
   }
 
+  // The remembered search is never out of date.
+  claim @nothing_fits_in == 0 or every id, account in @accounts {
+    every wish in account.wishes {
+      not account.could_take(id, wish, @nothing_fits_in, @catalog, @under_way, @unavailable)
+    }
+  }
+
+spec fn Account.could_take(
+  self,
+  id: Str,
+  wish: Str,
+  capacity: Int,
+  books: Catalog,
+  under_way: [Load],
+  unavailable: Set<Text>,
+) -> Bool {
+  book = books.books.get(wish) else return false
+  @sent_today + loads_for(under_way, id) < @reader.cartridges_per_day
+    and book.size <= capacity
+    and not @had.has(wish)
+    and not unavailable.has(wish)
+    and (every load in under_way {
+      load.reader != id or every other in load.books { other.id != wish }
+    })
+    and every _, other in books.books {
+      if comes_before(other, book) { @had.has(other.id) }
+    }
+}
+
+spec fn Day.could_serve_anyone(self, capacity: Int) -> Bool {
+  any id, account in @accounts {
+    any wish in account.wishes {
+      account.could_take(id, wish, capacity, @catalog, @under_way, @unavailable)
+    }
+  }
+}
+
 spec fn loads_for(under_way: [Load], reader: Str) -> Int {
   under_way.count(load => load.reader == reader)
 }
@@ -168,6 +205,13 @@ pub fn Day.start_load(edit self, slot: Int, cartridge: Cartridge) -> Load? {
   claim if result is some(load) { load.slot == slot and @is_fit_to_send(load, cartridge) }
   claim if @outgoing.has(cartridge.serial) { result is none }
 
+  // A free cartridge isn't left idle while anyone could be sent a book on it.
+  claim if result is none and cartridge.capacity > 0 {
+    @outgoing.has(cartridge.serial)
+      or @under_way.any(load => load.serial == cartridge.serial)
+      or not @could_serve_anyone(cartridge.capacity)
+  }
+
   // Two slots never work on one cartridge, or on the same book for the same reader.
   claim if result is some(load) {
     every other in old @under_way { are_apart(load, other) }
@@ -199,6 +243,8 @@ fn Day.next_load(self, slot: Int, cartridge: Cartridge) -> Load? {
       and every book in load.books { not @is_reserved(load.reader, book.id) }
   }
 
+  claim if result is none { not @could_serve_anyone(cartridge.capacity) }
+
   for id in @line() {
     account = @accounts[id]
     books = loads.choose(@catalog, account.had, @open_wishes(id), cartridge.capacity)
@@ -216,9 +262,17 @@ fn Day.next_load(self, slot: Int, cartridge: Cartridge) -> Load? {
 // copy, but not after two, or a load that can't be copied would take every cartridge.
 fn Day.line(self) -> List<Text> {
   claim every id in result { @has_allowance(id) }
+  claim every id, _ in @accounts {
+    if @has_allowance(id) { result.has(id) }
+  }
 
   var line = List<((Int, Int, Int), Str)>()
   for id, account in @accounts {
+    invariant every entry in line { @has_allowance(entry.1) }
+    invariant every done, _ in @accounts {
+      if not _rest.has(done) and @has_allowance(done) { line.any(entry => entry.1 == done) }
+    }
+
     cartridges = account.sent_today + @under_way.count(load => load.reader == id)
     if cartridges >= account.reader.cartridges_per_day { continue }
     last_day: Int = if account.last_sent is some(date) {
@@ -231,6 +285,10 @@ fn Day.line(self) -> List<Text> {
   }
 
   line.sort_by(((place, _)) => place)
+  prove every id, _ in @accounts {
+    if @has_allowance(id) { line.any(entry => entry.1 == id) }
+  }
+
   line.map(((_, id)) => copy id)
 }
 
@@ -241,6 +299,13 @@ fn Day.open_wishes(self, reader: Str) -> List<Book> {
       and @accounts[reader].wishes.has(book.id)
       and not @accounts[reader].had.has(book.id)
       and not @is_reserved(reader, book.id)
+  }
+
+  claim every id in @accounts[reader].wishes {
+    @accounts[reader].had.has(id)
+      or @unavailable.has(id)
+      or @is_reserved(reader, id)
+      or if @catalog.books.get(id) is some(book) { result.has(book) }
   }
 
   account = @accounts[reader]
