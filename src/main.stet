@@ -8,7 +8,18 @@ import sockets
 import system
 import time
 import zone
+import ./day
+import ./desk
+import ./rack
 import ./shift { Shift }
+import ./slots
+
+// The claims on these functions would say nothing about a second way to erase a cartridge, or to
+// free one that's kept for the mail.
+claim never uses rack.erase except [rack.fill_and_check]
+claim never uses rack.fill except [slots.Slot.serve]
+claim never uses day.Day.mark_left except [day.Day.see, shift.replay]
+claim never uses desk.Desk.see except [slots.Slot.note_departures]
 
 // How long the last paperwork may take after a signal.
 const grace = 30s

@@ -34,6 +34,8 @@ pub Fault is Shown {
 
 // Returns none if it's canceled. A slot that has stopped answering holds up only its own task.
 pub fn look(slot: Path) -> Contents? {
+  claim never uses files except [files.read]
+
   cores.without_blocking(() => contents_of(slot)) catch _ { none }
 }
 
@@ -50,10 +52,17 @@ fn read_tag(folder: io.Folder) -> Cartridge { json.decode<Cartridge>(folder.read
 
 // Fails unless the cartridge ends up with the load's books, and nothing else.
 pub fn fill(slot: Path, cache_folder: Path, load: Load) -> Verified {
+  claim if succeeds { result.contents() == load }
+
   cores.without_blocking(() => fill_and_check(slot, cache_folder, load))
 }
 
 fn fill_and_check(slot: Path, cache_folder: Path, load: Load) -> Verified {
+  // Only the load's own cartridge is erased, and never one that has taken its place.
+  claim before erase(erased) {
+    last read_tag(erased) returned tag and tag.serial == load.serial
+  }
+
   // Whatever happened to the cartridge before, it's erased before anything is copied to it.
   claim before copy_books(_, _, _) { erase returned _ }
 
@@ -62,6 +71,12 @@ fn fill_and_check(slot: Path, cache_folder: Path, load: Load) -> Verified {
   claim before copy_books(_, _, _) { read_back never called }
   claim if succeeds {
     result.load == load and read_back(books: load.books) returned _
+  }
+
+  // It was still in its slot at the end.
+  claim before contents_of(_) { read_back returned _ }
+  claim if succeeds {
+    last contents_of returned :cartridge(seen) and seen.serial == load.serial
   }
 
   // Every step goes through this one handle, so none can land on the slot's next cartridge.
@@ -105,6 +120,11 @@ fn drop_from_memory(file: Path) {
 }
 
 fn read_back(cartridge: io.Folder, cache_folder: Path, books: [Book]) {
+  // No book is skipped, and none that differs is let through.
+  claim if succeeds {
+    is_copy.calls.size == books.size and every is_copy returned is_same { is_same }
+  }
+
   var expected: List<Text> = [tag_name]
   for at, book in books { expected.push(name_on_cartridge(at, book)) }
   if cartridge.list_names().sorted() != expected.sorted() { fail Fault.wrong_files }

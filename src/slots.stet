@@ -21,6 +21,8 @@ type Step = load(Load) | keep_for_mail(label: Int)
 
 // Runs until it's canceled.
 pub fn Slot.tend(self) {
+  claim never uses files except [rack.look, rack.fill]
+
   while rack.look(@folder) is some(contents) {
     @note_departures(contents)
     (outcome, has_changed) = tasks.race(() => @serve(contents), () => @wait_for_change(contents))
@@ -70,6 +72,13 @@ fn Slot.note_departures(self, contents: Contents) {
 }
 
 fn Slot.serve(self, contents: Contents) -> Outcome {
+  // A cartridge is only filled with the load that the plan has just chosen for it.
+  claim before rack.fill(_, _, filled) {
+    last Desk.start_load(_, offered) returned some(chosen)
+      and chosen == filled
+      and contents == :cartridge(offered)
+  }
+
   match contents {
     :empty => {}
     :unreadable(problem) => @say("can't use this cartridge: {problem}")
@@ -113,6 +122,11 @@ fn Slot.next_step(self, cartridge: Cartridge) -> Step? {
 fn Slot.carry_out(self, cartridge: Cartridge, load: Load) -> Outcome? {
   // No reader's books stay reserved: the load either goes for its label or is given up.
   claim Paperwork.add.calls.size + Desk.give_up.calls.size == 1
+  claim before Desk.give_up(given_up, _) { given_up == load }
+  claim before Paperwork.add(job) { job is :label(verified) and verified.contents() == load }
+
+  // Once it's given up, another slot may load that cartridge and have it labeled.
+  claim before rack.fill(_, _, _) { Desk.give_up never called }
 
   @say("loading {load.serial} with {load.books.size.with_noun("book", "books")} for {load.reader}")
   missing = cache.obtain(load.books) else {
