@@ -29,6 +29,9 @@ pub data Clerk { ledger: Ledger, records: Path, today: Date }
 
 // Prints the labels that an earlier run recorded, and may not have printed before it was stopped.
 pub fn Clerk.catch_up(edit self) {
+  claim before Clerk.print_label(_, printed) { (old @ledger.unprinted).has(printed) }
+  claim if succeeds { Clerk.print_label.calls.size == (old @ledger.unprinted).size }
+
   for shipment in copy @ledger.unprinted {
     @print_label(shipment)
     io.print_error("label {shipment.number} was left from the last run; discard any earlier copy")
@@ -44,6 +47,14 @@ pub fn Clerk.work(edit self) {
 
 // Empties the tray and prints the waiting list. The slots have to have stopped.
 pub fn Clerk.finish(edit self) {
+  // The list is made after the last label, and it's the plan's own list that's printed.
+  claim before Desk.waiting_list() { last Paperwork.next returned none }
+  claim if succeeds {
+    last Desk.waiting_list returned readers
+      and last print_page(_, text) returned _
+      and text == paper.waiting_list(@today, readers)
+  }
+
   while Paperwork.next() is some(job) { @handle(job) }
   print_page("{@records}/waiting-{@today}.txt", paper.waiting_list(@today, Desk.waiting_list()))
 }
@@ -72,11 +83,15 @@ fn Clerk.ship(edit self, verified: Verified) {
   // The label is for the load that was verified, and is on record before it's printed.
   claim before Clerk.print_label(_, printed) {
     printed.load == verified.contents()
+      and printed.date == old @today
+      and printed.number == old @ledger.last_number + 1
       and any Ledger.add(_, entry) returned _ { entry == :verified(printed) }
   }
 
   // Later volumes are only released once this label is out.
   claim before Desk.mark_sent(sent) { Clerk.print_label(shipment: sent) returned _ }
+
+  claim if succeeds { Desk.mark_sent.calls.size == 1 }
 
   load = verified.contents()
   shipment = Shipment { number: @ledger.last_number + 1, date: @today, load }
@@ -89,12 +104,20 @@ fn Clerk.ship(edit self, verified: Verified) {
 }
 
 fn Clerk.print_label(edit self, shipment: Shipment) {
+  claim before print_page(_, text) { text == paper.label(shipment) }
+
+  // If it were on record as printed any sooner, a crash could lose the label.
+  claim before Ledger.add(_, _) { print_page returned _ }
+  claim if succeeds { print_page.calls.size == 1 }
+
   print_page("{@records}/labels/{shipment.number}.txt", paper.label(shipment))
   @ledger.add(:printed(Printed { number: shipment.number }))
 }
 
 // The copy is for when the printer jams. A form feed ends the page.
 fn print_page(copy_path: Path, text: Str) {
+  claim if succeeds { io.write_stdout returned _ }
+
   io.save(copy_path, text)
   io.write_stdout("{text}\u{c}")
 }

@@ -62,6 +62,15 @@ pub fn Ledger.add(edit self, entry: Entry) {
 }
 
 fn Ledger.track(edit self, entry: Entry) {
+  // A label is owed from when its shipment is recorded until its own number is recorded as printed.
+  claim every shipment: Shipment {
+    @unprinted.has(shipment) == match entry {
+      :verified(added) if added == shipment => true
+      :printed(label) if label.number == shipment.number => false
+      else => (old @unprinted).has(shipment)
+    }
+  }
+
   match entry {
     :verified(shipment) => {
       @last_number = shipment.number

@@ -8,8 +8,10 @@ import sockets
 import system
 import time
 import zone
+import ./clerk
 import ./day
 import ./desk
+import ./paper
 import ./rack
 import ./shift { Shift }
 import ./slots
@@ -20,6 +22,12 @@ claim never uses rack.erase except [rack.fill_and_check]
 claim never uses rack.fill except [slots.Slot.serve]
 claim never uses day.Day.mark_left except [day.Day.see, shift.replay]
 claim never uses desk.Desk.see except [slots.Slot.note_departures]
+
+// Nor would they about a second way to print a label, or to count a book as sent.
+claim never uses Stdout except [clerk.print_page, cli.read, cli.report]
+claim never uses paper.label except [clerk.Clerk.print_label]
+claim never uses clerk.Clerk.print_label except [clerk.Clerk.ship, clerk.Clerk.catch_up]
+claim never uses desk.Desk.mark_sent except [clerk.Clerk.ship, shift.replay]
 
 // How long the last paperwork may take after a signal.
 const grace = 30s

@@ -4,6 +4,9 @@ import ./catalog { Book }
 import ./day { Reason, Shipment, Waiting }
 
 pub fn label(shipment: Shipment) -> Text {
+  claim result.starts_with(shipment.load.name)
+  claim every book in shipment.load.books { result.contains(describe(book)) }
+
   load = shipment.load
   var text = "{load.name}\n{load.address.join("\n")}\n\n"
   text += "Label {shipment.number}, {shipment.date}\nCartridge {load.serial}, slot {load.slot}\n"
@@ -32,6 +35,8 @@ fn explain(reason: Reason) -> Text {
 }
 
 fn describe(book: Book) -> Text {
+  claim result.starts_with(book.title)
+
   volume = if book.volume is some(place) { ", volume {place.number}" } else { "" }
   "{book.title}{volume} [{book.id}]"
 }

@@ -27,6 +27,10 @@ pub data Shift {
 
 // A cancel ends the shift early, just as the pickup would.
 pub fn Shift.run(self) {
+  // An earlier run's labels come before any later volume's, and every run ends with the list.
+  claim before Shift.load_until_pickup(_) { Clerk.catch_up returned _ }
+  claim if succeeds { Clerk.finish returned _ }
+
   var plan = Day.new(@read_library(), @today)
   @check_folders()
   _rack_lock = io.lock("{@rack}/", 0s) catch io.Error { reason: :busy, .. } { fail in_use(@rack) }
