@@ -21,9 +21,19 @@ pub shared port Fetches = FetchList { want, next, settle, has_reached }
 
 pub fn FetchList.new() -> FetchList { FetchList { progress: Map(), queue: Deque() } }
 
+spec fn FetchList.queued(self) -> [Book] { range_list(0, @queue.size).map(at => @queue[at]) }
+
 pub fn FetchList.want(edit self, book: Book) {
   // A book is only queued if it's new, or if its last fetch failed.
   claim if (old @progress).get(book.id) is some(:pending | :fetched) { identical(self, old self) }
+
+  claim if (old @progress).get(book.id) is none | some(:failed) {
+    @progress.get(book.id) == :pending and @queued() == (old self).queued() + [book]
+  }
+
+  claim every other: Text {
+    other == book.id or @progress.get(other) == (old @progress).get(other)
+  }
 
   if @progress.get(book.id) is some(:pending | :fetched) { return }
   @progress[book.id] = :pending
@@ -31,9 +41,22 @@ pub fn FetchList.want(edit self, book: Book) {
   wanted.wake_all()
 }
 
-pub fn FetchList.next(edit self) -> Book? { @queue.pop_front() }
+pub fn FetchList.next(edit self) -> Book? {
+  // Each queued book goes to one fetcher.
+  claim (old self).queued() == if result is some(book) { [book] + @queued() } else { [] }
+  claim identical(@progress, old @progress)
+
+  @queue.pop_front()
+}
 
 pub fn FetchList.settle(edit self, book: Book, is_fetched: Bool) {
+  claim @progress.get(book.id) == if is_fetched { Progress.fetched } else { Progress.failed }
+  claim every other: Text {
+    other == book.id or @progress.get(other) == (old @progress).get(other)
+  }
+
+  claim @queued() == (old self).queued()
+
   @progress[book.id] = if is_fetched { :fetched } else { :failed }
   settled.wake_all()
 }
@@ -56,18 +79,29 @@ pub fn path_of(cache: Path, book: Book) -> Path { "{cache}/{book.file}" }
 
 // Fetches the books that are asked for, until it's canceled.
 pub fn run_fetchers(archive: Path, cache: Path) {
-  tasks.each_index(fetches_at_once, _ => {
-    while wanted.wait_for_item(() => Fetches.next()) is :ok(book) {
-      cores.without_blocking(() => fetch(archive, cache, book)) catch e {
-        if tasks.is_canceled() { return }
-        io.print_error("can't fetch book {book.id}: {e}")
-        Fetches.settle(book, false)
-        continue
-      }
+  tasks.each_index(fetches_at_once, _ => run_fetcher(archive, cache))
+}
 
-      Fetches.settle(book, true)
+fn run_fetcher(archive: Path, cache: Path) {
+  // A book is fetched once for each time that it's taken from the queue.
+  claim before fetch(_, _, book) { last Fetches.next returned some(taken) and taken == book }
+  claim before fetch(_, _, _) { fetch.calls.size < Fetches.next.calls.size }
+
+  // Slots only copy a book whose fetch succeeded.
+  claim before Fetches.settle(book, is_fetched) {
+    if is_fetched { last fetch(_, _, book) returned _ }
+  }
+
+  while wanted.wait_for_item(() => Fetches.next()) is :ok(book) {
+    cores.without_blocking(() => fetch(archive, cache, book)) catch e {
+      if tasks.is_canceled() { return }
+      io.print_error("can't fetch book {book.id}: {e}")
+      Fetches.settle(book, false)
+      continue
     }
-  })
+
+    Fetches.settle(book, true)
+  }
 }
 
 data WrongSize { found: Int, expected: Int }

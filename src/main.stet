@@ -8,6 +8,7 @@ import sockets
 import system
 import time
 import zone
+import ./cache
 import ./clerk
 import ./day
 import ./desk
@@ -28,6 +29,10 @@ claim never uses Stdout except [clerk.print_page, cli.read, cli.report]
 claim never uses paper.label except [clerk.Clerk.print_label]
 claim never uses clerk.Clerk.print_label except [clerk.Clerk.ship, clerk.Clerk.catch_up]
 claim never uses desk.Desk.mark_sent except [clerk.Clerk.ship, shift.replay]
+
+// Or to fetch a book.
+claim never uses cache.fetch except [cache.run_fetcher]
+claim never uses cache.Fetches.settle except [cache.run_fetcher]
 
 // How long the last paperwork may take after a signal.
 const grace = 30s
