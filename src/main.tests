@@ -1,8 +1,8 @@
 // These tests run the real main on a simulated machine, whose clock starts at 09:00 on 2027-03-01.
 import exec { Script }
 import server/scenarios {
-  CommandResult, HostProcess, becomes_true, main_host, move_clock, read_file, remove_file,
-  run_command, start_command, wait, write_file,
+  CommandResult, HostProcess, becomes_true, main_host, move_clock, power_loss, read_file,
+  remove_file, run_command, start_command, wait, write_file,
 }
 
 with scenarios
@@ -305,27 +305,44 @@ test "a label that the printer didn't take is printed by the next run" {
 
 const all_wishes = "ann,s3 ann,x ann,s1 ann,s2 bo,s2 bo,s1"
 
+data Label { name: Text, number: Int, date: Text, serial: Text, books: List<Text> }
+
+// Returns none for a waiting list.
+fn read_label(page: Str) -> Label? {
+  if not page.contains("\nLabel ") { return none }
+  lines = page.lines()
+  (number, date) = lines[3].trim_prefix("Label ").cut_text(", ")
+  Label {
+    name: lines[0],
+    number: number.to_int() else panic("a label has a number"),
+    date: date else panic("a label has a date"),
+    serial: lines[4].cut(',').0.trim_prefix("Cartridge "),
+    books: lines[5..].map(line => {
+      copy (line.cut('[').1 else panic("each book has an id")).trim_suffix("]")
+    }),
+  }
+}
+
+fn Label.expect_is_on(self, folder: Path) {
+  var names = List<Text>()
+  for at, id in @books {
+    names.push("000{at + 1}-{id}.mp3")
+    expect read_file("{folder.display()}/{names[at]}") == id.pad_end(4, '.')
+  }
+
+  expect files_in(folder) == "{names.join(" ")} cartridge.json"
+}
+
 // Checks everything that was printed against what's on the cartridges, which are in these folders.
 // A label may have been printed again after a crash, but only as an exact copy.
 fn expect_right_mail(printed: Str, folders_by_serial: Map<Text, Path>) {
-  var labels = Set<Text>(), serials = Set<Text>(), mailed = Map<Text, List<Text>>()
+  var pages = Set<Text>(), serials = Set<Text>(), mailed = Map<Text, List<Text>>()
   for page in printed.split('\u{c}') {
-    if not page.contains("\nLabel ") or not labels.add(page) { continue }
-    lines = page.lines()
-    expect lines[3].starts_with("Label {labels.size},")
-    serial = lines[4].cut(',').0.trim_prefix("Cartridge ")
-    expect serials.add(serial)
-
-    folder = folders_by_serial[serial]
-    var names = List<Text>()
-    for at, line in lines[5..] {
-      id = (line.cut('[').1 else panic("each book has an id")).trim_suffix("]")
-      names.push("000{at + 1}-{id}.mp3")
-      expect read_file("{folder.display()}/{names[at]}") == id.pad_end(4, '.')
-      mailed.get_or_insert(lines[0], []).push(id)
-    }
-
-    expect files_in(folder) == "{names.join(" ")} cartridge.json"
+    label = read_label(page) else continue
+    if not pages.add(page) { continue }
+    expect label.number == pages.size and serials.add(label.serial)
+    label.expect_is_on(folders_by_serial[label.serial])
+    mailed.get_or_insert(label.name, []).extend(label.books)
   }
 
   expect mailed["Ann"].filter(id => id != "x").join(" ") == "s1 s2 s3" and mailed["Ann"].size == 4
@@ -405,5 +422,210 @@ test "whatever crashes or fails, the next run finishes the day with the right la
     stop(second)
     expect second.stdout().ends_with(": 0 readers\n\u{c}")
     expect_right_mail(first.stdout + second.stdout(), places)
+  })
+}
+
+// The tests below last several days. Cy has read s1 before, and nobody may have it all in one day.
+data Member { name: Text, id: Text, per_day: Int, series: List<Text> }
+
+const members: List<Member> = [
+  Member { name: "Ann", id: "ann", per_day: 2, series: ["s1", "s2", "s3"] },
+  Member { name: "Bo", id: "bo", per_day: 1, series: ["s1", "s2", "s3"] },
+  Member { name: "Cy", id: "cy", per_day: 1, series: ["s2", "s3"] },
+]
+
+fn with_members(story: fn()) {
+  with_library("ann,s3 ann,x ann,s1 ann,s2 bo,s1 bo,s2 bo,s3 bo,x cy,s1 cy,s3 cy,s2 cy,x", () => {
+    rows = members.map(member => "{member.id},{member.name},Elm St,{member.per_day}")
+    write_file("lists/readers.csv", "id,name,address,cartridges\n{rows.join("\n")}")
+    write_file("lists/history.csv", "reader,book\ncy,s1")
+    story()
+  })
+}
+
+// What the staff can see for themselves: where the cartridges are, and what has been printed.
+type MailRoom {
+  day: Int = 1,
+  in_slot: Map<Int, Text> = Map(),
+  labels: List<Label> = [],
+  unmailed: Map<Text, Label> = Map(),  // by serial
+  seen_off: List<Label> = [],          // those that were taken out while a run was watching
+}
+
+fn MailRoom.today(self) -> Text { "2027-03-{@day.zero_pad(2)}" }
+
+fn MailRoom.place_of(self, serial: Str) -> Path {
+  for slot, inserted in @in_slot {
+    if inserted == serial { return "rack/{slot}" }
+  }
+
+  "./{serial}"
+}
+
+fn make_cartridge(serial: Str, room_in_books: Int) {
+  insert(9, serial, room_in_books)
+  move("rack/9", "./{serial}")
+}
+
+fn MailRoom.insert(edit self, slot: Int, serial: Str) {
+  if @in_slot.has(slot) or @in_slot.values().has(serial) { return }
+  move("./{serial}", "rack/{slot}")
+  @in_slot[slot] = serial
+}
+
+fn MailRoom.pull(edit self, slot: Int) {
+  if @in_slot.swap_remove(slot) is some(serial) { move("rack/{slot}", "./{serial}") }
+}
+
+fn MailRoom.pull_all(edit self) {
+  for slot in @in_slot.keys() { @pull(slot) }
+}
+
+fn MailRoom.books_of(self, member: Member) -> List<Text> {
+  @labels.filter(label => label.name == member.name).flat_map(label => label.books)
+}
+
+fn MailRoom.labels_for(self, member: Member, date: Str) -> Int {
+  @labels.count(label => label.name == member.name and label.date == date)
+}
+
+// Takes all that a run printed, and checks the rules against everything so far.
+fn MailRoom.check_run(edit self, printed: Str, messages: Str) {
+  for page in printed.split('\u{c}') {
+    label = read_label(page) else continue
+    if @labels.last() == label { continue }  // It was printed again after a crash.
+    expect label.number == @labels.size + 1 and not @unmailed.has(label.serial)
+    @labels.push(label)
+    @unmailed[label.serial] = label
+  }
+
+  for serial, label in @unmailed { label.expect_is_on(@place_of(serial)) }
+  for label in @seen_off {
+    expect not messages.contains("already has label {label.number};")
+  }
+
+  for member in members {
+    books = @books_of(member)
+    volumes = books.filter(id => id != "x")
+    expect volumes == member.series.first_items(volumes.size) and books.size - volumes.size <= 1
+    for label in @labels { expect @labels_for(member, label.date) <= member.per_day }
+  }
+}
+
+fn MailRoom.check_waiting_list(self, printed: Str) {
+  owed = members.filter(member => {
+    @books_of(member).size < member.series.size + 1
+      and @labels_for(member, @today()) < member.per_day
+  })
+
+  list = printed.cut_text("Still waiting on {@today()}: ").1 else panic("there's no waiting list")
+  names = list.trim_suffix("\u{c}").lines()[1..].map(line => copy line.cut(' ').0)
+  expect names == owed.map(member => member.name)
+}
+
+fn MailRoom.close(edit self, loader: HostProcess) {
+  stop(loader)
+  @check_run(loader.stdout(), loader.stderr())
+  @check_waiting_list(loader.stdout())
+}
+
+// The mail takes every labeled cartridge that's out of the rack, and they can be back by morning.
+fn MailRoom.collect_mail(edit self, was_watched: Bool) {
+  for serial in @unmailed.keys() {
+    if @in_slot.values().has(serial) { continue }
+    if @unmailed.swap_remove(serial) is some(label) and was_watched { @seen_off.push(label) }
+  }
+}
+
+fn MailRoom.next_day(edit self) {
+  move_clock(24h)
+  @day += 1
+}
+
+// Three large cartridges have to take whatever is left.
+fn MailRoom.expect_last_day_fills_every_wish(edit self) {
+  @pull_all()
+  for slot in 1..=3 {
+    make_cartridge("F{slot}", room_in_books: 4)
+    @insert(slot, "F{slot}")
+  }
+
+  loader = start_command(all_day)
+  wait(3s)
+  @close(loader)
+  for member in members { expect @books_of(member).size == member.series.size + 1 }
+}
+
+type DayMove =
+  | insert(slot: Three, cartridge: Three)
+  | pull(slot: Three)
+  | shift(from: Three, to: Three)
+  | kill
+  | cut_power
+
+type Evening = mail_in_time | mail_after_closing | miss_the_mail | crash
+
+data Workday { first: Three, moves: List<(DayMove, Tenths)>, evening: Evening }
+  where moves.size <= 5
+
+fn MailRoom.work(edit self, plan: Workday) {
+  for slot in 1..=2 { @insert(slot, "C{(plan.first + slot) % 3 + 1}") }
+  var loader = start_command(all_day)
+  wait(200ms * plan.first)
+  for (step, pause) in plan.moves {
+    match step {
+      :insert(slot, number) => @insert(slot, "C{number}")
+      :pull(slot) => @pull(slot)
+      :shift(from, to) => if copy @in_slot.get(from) is some(serial) {
+        @pull(from)
+        wait(100ms * pause)
+        @insert(to, serial)
+      }
+      :kill | :cut_power => {
+        if step is :kill { loader.signal(:kill) } else { power_loss() }
+        expect loader.wait_for_exit(1s) == 137
+        @check_run(loader.stdout(), loader.stderr())
+        loader = start_command(all_day)
+      }
+    }
+
+    wait(100ms * pause)
+  }
+
+  // The slots have time to notice the last move.
+  wait(1s)
+  if plan.evening is :mail_in_time {
+    @pull_all()
+    wait(1s)
+  }
+
+  if plan.evening is :crash {
+    power_loss()
+    @check_run(loader.stdout(), loader.stderr())
+  } else {
+    @close(loader)
+  }
+
+  @collect_mail(was_watched: true)
+  if plan.evening is :mail_after_closing {
+    @pull_all()
+    @collect_mail(was_watched: false)
+  }
+
+  @next_day()
+}
+
+test "over several days of swaps, crashes and returns, no labeled cartridge or volume is lost" (
+  week: [Workday; 4],
+) {
+  set_time_limit(120s)
+  with_members(() => {
+    Exec.register("dd", Script { steps: [:sleep(300ms)] })
+    for (serial, room) in [("C1", 1), ("C2", 1), ("C3", 2)] { make_cartridge(serial, room) }
+
+    var room = MailRoom {}
+    for plan in week { room.work(plan) }
+
+    room.expect_last_day_fills_every_wish()
   })
 }
