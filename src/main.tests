@@ -629,3 +629,41 @@ test "over several days of swaps, crashes and returns, no labeled cartridge or v
     room.expect_last_day_fills_every_wish()
   })
 }
+
+test "whatever crashes or fails on a later day, series go on and unmailed cartridges are kept" {
+  set_time_limit(120s)
+  with_members(() => {
+    var room = MailRoom {}
+    for slot in 1..=2 {
+      make_cartridge("C{slot}", room_in_books: 1)
+      room.insert(slot, "C{slot}")
+    }
+
+    // C1 is mailed, and C2 misses the mail.
+    first = start_command(all_day)
+    wait(1s)
+    room.pull(1)
+    wait(1s)
+    room.close(first)
+    room.collect_mail(was_watched: true)
+    room.next_day()
+
+    // C2 is moved, and C1 comes back to take its place.
+    room.pull(2)
+    room.insert(1, "C2")
+    room.insert(2, "C1")
+    faulty = simulate(() => run_command("{folders} --pickup 09:00:05 --margin 0s"))
+    room.check_run(faulty.stdout, faulty.stderr)
+
+    again = start_command(all_day)
+    wait(1s)
+    room.close(again)
+    expect room.labels.map(label => label.serial).sorted().join(" ") == "C1 C1 C2"
+    room.next_day()
+
+    last = start_command(all_day)
+    wait(1s)
+    room.close(last)
+    expect room.labels.size == 3
+  })
+}
