@@ -1,4 +1,4 @@
-import ./samples { ids, january, names, reader, sample_library }
+import ./samples { ids, january, names, reader, sample_library, sample_load }
 
 fn day_with(readers: [Reader]) -> Day { Day.new(sample_library(readers), january(7)) }
 
@@ -50,6 +50,21 @@ test "a reader whose wishes don't fit is passed over, and keeps their place" {
   var day = day_with([reader("ann", "huge"), reader("bo", "x"), reader("cy", "x")])
   expect summary(day.insert("A")) == "bo: x"
   expect summary(day.insert("B", 1000)) == "ann: huge"
+}
+
+test "a cartridge isn't loaded in a second slot until its first load has ended" {
+  var day = day_with([reader("ann", "x"), reader("bo", "x")])
+  first = day.must_load("A")
+  expect day.insert("A", slot: 2) is none
+  day.give_up(first, copy_failed: false)
+  expect summary(day.insert("A", slot: 2)) == "ann: x"
+}
+
+test "a reader whose allowance was lowered since this morning's labels gets no more" {
+  var day = day_with([reader("ann", "x y s1"), reader("bo", "x")])
+  day.send(sample_load("x", serial: "A"))
+  day.send(sample_load("y", serial: "B"))
+  expect summary(day.insert("C")) == "bo: x" and day.insert("D") is none
 }
 
 test "a cartridge that nothing fits on doesn't stop a larger one" {
@@ -106,6 +121,13 @@ test "a cartridge that left its slot on an earlier day has come back, and is use
   day.send(day.must_load("A"), day: 5)
   day.mark_left("A", january(6))
   expect day.label_on("A") is none and summary(day.insert("A")) == "bo: x"
+}
+
+test "a cartridge is kept if the clock has been set back since it left" {
+  var day = day_with([reader("ann", "x"), reader("bo", "x")])
+  day.send(day.must_load("A"), day: 30)
+  day.mark_left("A", january(31))
+  expect day.label_on("A") == 1 and day.insert("A") is none
 }
 
 fn Day.reasons(self) -> List<(Text, Reason)> { @waiting_list().map(each => (each.id, each.reason)) }

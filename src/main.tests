@@ -2,7 +2,7 @@
 import exec { Script }
 import server/scenarios {
   CommandResult, HostProcess, becomes_true, main_host, move_clock, power_loss, read_file,
-  remove_file, run_command, start_command, wait, write_file,
+  remove_file, run_command, set_disk_fault, start_command, wait, write_file,
 }
 
 with scenarios
@@ -234,6 +234,47 @@ test "a copy that's still going at pickup is stopped, and its reader is listed" 
     expect loader.stdout()
       == "Still waiting on 2027-03-01: 1 reader\nBo [bo]: no cartridge was ready in time\n\u{c}"
     expect loader.stderr().ends_with("slot 1: A wasn't finished in time; don't mail it\n")
+  })
+}
+
+test "a slot or a book that stops answering holds up neither the other slots nor the waiting list" {
+  with_library("ann,s1 bo,x", () => {
+    slow_down_copies()
+    insert(1, "A")
+    (hung, after) = each<(Text, Duration)>(("archive/s1.mp3", 0s), ("rack/1", 1s))
+    loader = start_command(until_ten_past)
+    wait(after)
+    set_disk_fault(:stalled(hung))
+    insert(2, "B")
+
+    expect loader.wait_for_exit(15s) == 0
+    expect loader.stdout()
+      == "Bo\nOak St\n\nLabel 1, 2027-03-01\nCartridge B, slot 2\n1. Poems [x]\n\u{c}"
+        + "Still waiting on 2027-03-01: 1 reader\nAnn [ann]: no cartridge was ready in time\n\u{c}"
+  })
+}
+
+test "a labeled cartridge whose tag can't be read isn't taken to have left" {
+  with_library("bo,s1 bo,s2", () => {
+    insert(1, "A")
+    _ = shift_messages()
+    write_file("rack/1/cartridge.json", "")
+    expect shift_messages().starts_with("slot 1: can't use this cartridge")
+
+    move_clock(24h)
+    insert(1, "A")
+    expect shift_messages() == "slot 1: A already has label 1; mail it\n"
+  })
+}
+
+test "the ledger may name a reader who has left, and a book that the catalog has dropped" {
+  with_library("bo,x", () => {
+    insert(1, "A")
+    _ = shift_messages()
+    write_file("lists/books.csv", books_csv.replace("x,Poems,,,4,x.mp3", ""))
+    write_file("lists/readers.csv", "id,name,address\nann,Ann,Elm St")
+    write_file("lists/wishes.csv", "reader,book\nann,s1\nann,x")
+    expect shift_messages() == "slot 1: A already has label 1; mail it\n"
   })
 }
 

@@ -13,3 +13,27 @@ test "a label has the address, the cartridge and each book in order" {
 
     """
 }
+
+test "the waiting list words each reason" {
+  [first, second] = sample_load("s1 s2").books else panic("that's two books")
+  reasons: List<Reason> = [
+    :no_cartridge,
+    :copy_failed,
+    :too_large(first),
+    :not_fetched(first),
+    :not_in_catalog("gone"),
+    :needs(first, second),
+  ]
+
+  readers = reasons.map(reason => Waiting { id: "ann", name: "Ann", reason })
+  expect waiting_list(january(7), readers) == """
+    Still waiting on 2027-01-07: 6 readers
+    Ann [ann]: no cartridge was ready in time
+    Ann [ann]: a copy failed, and no other cartridge was ready in time
+    Ann [ann]: Book s1, volume 1 [s1] is too large for today's cartridges
+    Ann [ann]: Book s1, volume 1 [s1] couldn't be fetched
+    Ann [ann]: book gone isn't in the catalog
+    Ann [ann]: Book s2, volume 2 [s2] has to wait for Book s1, volume 1 [s1]
+
+    """
+}
