@@ -66,6 +66,14 @@ fn fill_and_check(slot: Path, cache_folder: Path, load: Load) -> Verified {
   // Whatever happened to the cartridge before, it's erased before anything is copied to it.
   claim before copy_books(_, _, _) { erase returned _ }
 
+  // What's read back was just copied, and doesn't come from memory.
+  claim before drop_from_memory(_) { copy_books(books: load.books) returned _ }
+  claim before read_back(_, _, _) {
+    copy_books(books: load.books) returned _
+      and drop_from_memory.calls.size == load.books.size
+      and drop_from_memory never failed
+  }
+
   // Nothing is written once the reading back has begun.
   claim before erase(_) { read_back never called }
   claim before copy_books(_, _, _) { read_back never called }
