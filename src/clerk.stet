@@ -18,12 +18,22 @@ pub shared port Paperwork = Tray { add, next }
 
 pub fn Tray.new() -> Tray { Tray { jobs: Deque() } }
 
+spec fn Tray.in_order(self) -> [Job] { range_list(0, @jobs.size).map(at => @jobs[at]) }
+
+// The order matters: a cartridge that left and was put back mustn't go on record the other way
+// round.
 pub fn Tray.add(edit self, take job: Job) {
+  claim identical(@in_order(), (old self).in_order() + [old job])
+
   @jobs.push_back(job)
   handed_in.wake_all()
 }
 
-pub fn Tray.next(edit self) -> Job? { @jobs.pop_front() }
+pub fn Tray.next(edit self) -> Job? {
+  claim identical((old self).in_order(), if result is some(job) { [job] + @in_order() } else { [] })
+
+  @jobs.pop_front()
+}
 
 pub data Clerk { ledger: Ledger, records: Path, today: Date }
 
@@ -48,7 +58,10 @@ pub fn Clerk.work(edit self) {
 // Empties the tray and prints the waiting list. The slots have to have stopped.
 pub fn Clerk.finish(edit self) {
   // The list is made after the last label, and it's the plan's own list that's printed.
-  claim before Desk.waiting_list() { last Paperwork.next returned none }
+  claim before Desk.waiting_list() {
+    last Paperwork.next returned none and Clerk.handle.calls.size == Paperwork.next.calls.size - 1
+  }
+
   claim if succeeds {
     last Desk.waiting_list returned readers
       and last print_page(_, text) returned _
@@ -68,6 +81,7 @@ fn Clerk.handle(edit self, job: Job) {
     }
   }
 
+  claim if succeeds and job is :label(_) { Clerk.ship.calls.size == 1 }
   claim if succeeds and job is :note_put_back(back) {
     any Ledger.add(_, entry) returned _ { entry == :put_back(back) }
   }

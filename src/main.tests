@@ -708,3 +708,23 @@ test "whatever crashes or fails on a later day, series go on and unmailed cartri
     expect room.labels.size == 3
   })
 }
+
+test "a signal that comes during slow paperwork loses no label" {
+  with_members(() => {
+    var room = MailRoom {}
+    for slot in 1..=3 {
+      make_cartridge("C{slot}", room_in_books: 1)
+      room.insert(slot, "C{slot}")
+    }
+
+    Exec.register("dd", Script { steps: [:sleep(1s)] })
+    loader = start_command(all_day)
+    expect becomes_true(5s, () => Exec.calls.size == 3)
+    set_disk_fault(:slow(100ms))
+    expect becomes_true(5s, () => read_file("records/ledger.jsonl") != "")
+
+    wait(100ms * each(0..8))
+    room.close(loader)
+    expect room.labels.size == 3
+  })
+}
