@@ -32,7 +32,7 @@ test "slots that want the same books at once share one fetch of each" {
 test "a book that's missing or the wrong size isn't cached, and can be asked for again" {
   with_fetchers(() => {
     expect missing("s1 x s2") == "s1 s2"
-    expect io.list_names("cache") == ["x.mp3"]
+    expect io.list_names("cache") == ["x.mp3"] and missing("s2") == "s2"
 
     Fs.files["archive/s1.mp3"] = copy "0123456789".bytes
     expect missing("s1") == ""

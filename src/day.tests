@@ -46,6 +46,13 @@ test "whoever has gone longest without a cartridge is first" {
     == ["cy: x", "bo: s2 x", "ann: s2 x"]
 }
 
+test "a first cartridge comes before a second, even for someone who has never had one before" {
+  var day = day_with([reader("new", "x y", 2), reader("ann", "s1 s2")])
+  day.send(sample_load("s1", serial: "old"), day: 6)
+  expect ["A", "B", "C"].map(serial => summary(day.insert(serial, 10)))
+    == ["new: x", "ann: s2", "new: y"]
+}
+
 test "a reader whose wishes don't fit is passed over, and keeps their place" {
   var day = day_with([reader("ann", "huge"), reader("bo", "x"), reader("cy", "x")])
   expect summary(day.insert("A")) == "bo: x"
@@ -162,6 +169,12 @@ test "each waiting reader has a reason" {
     ("d", :not_in_catalog("gone")),
     ("e", :needs(books["s1"], books["s4"])),
   ]
+}
+
+test "a book is only called too large if none of the day's cartridges could hold it" {
+  var day = day_with([reader("ann", "y")])
+  day.give_up(day.must_load("A"), copy_failed: false)
+  expect day.insert("small", 5) is none and day.reasons() == [("ann", :no_cartridge)]
 }
 
 type Few = Int where 0 <= it < 4

@@ -53,6 +53,17 @@ test "a bad size, file or title is refused" {
   expect book_problem("a,\"A\nB\",,,1,a").contains("control characters")
 }
 
+test "a name or an address that could start a new label is refused" {
+  row = each("ann,A\u{c}B,Elm St", "ann,Ann,Elm\u{c}St", "ann,Ann,\"Elm St\nA\rB\"", "ann,Ann,")
+  refusal = problem(Lists { ..lists(), readers: "id,name,address\n{row}" })
+  expect refusal.starts_with("readers.csv: ")
+}
+
+test "a list that's cut off inside quotes is refused" {
+  expect problem(Lists { ..lists(), history: each("\"reader,book", "reader,book\nann,\"s1") })
+    .starts_with("history.csv: ")
+}
+
 test "a reader has to be listed exactly once" {
   expect problem(Lists { ..lists(), wishes: "reader,book\ncy,x" })
     == "wishes.csv: line 2: there's no reader cy"

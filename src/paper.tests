@@ -37,3 +37,10 @@ test "the waiting list words each reason" {
 
     """
 }
+
+test "a label has every line of a long address" {
+  var load = sample_load("x")
+  load.address = ["c/o Rose House", "Flat 2", "1 Elm St", "Avon", "AV1 2CD"]
+  expect label(Shipment { number: 1, date: january(7), load }).lines()[1..6].join("/")
+    == load.address.join("/")
+}
