@@ -121,7 +121,10 @@ fn Clerk.print_label(edit self, shipment: Shipment) {
   claim before print_page(_, text) { text == paper.label(shipment) }
 
   // If it were on record as printed any sooner, a crash could lose the label.
-  claim before Ledger.add(_, _) { print_page returned _ }
+  claim before Ledger.add(_, entry) {
+    entry == :printed(Printed { number: shipment.number }) and print_page returned _
+  }
+
   claim if succeeds { print_page.calls.size == 1 }
 
   print_page("{@records}/labels/{shipment.number}.txt", paper.label(shipment))

@@ -12,25 +12,33 @@ import ./cache
 import ./clerk
 import ./day
 import ./desk
+import ./ledger
 import ./paper
 import ./rack
 import ./shift { Shift }
 import ./slots
 
-// The claims on these functions would say nothing about a second way to erase a cartridge, or to
-// free one that's kept for the mail.
+// There's no other way to erase a cartridge, or to free one that's kept for the mail. So the claims
+// on these functions hold of the whole program.
 claim never uses rack.erase except [rack.fill_and_check]
 claim never uses rack.fill except [slots.Slot.serve]
 claim never uses day.Day.mark_left except [day.Day.see, shift.replay]
 claim never uses desk.Desk.see except [slots.Slot.note_departures]
+claim never uses ledger.Ledger.add except [clerk.Clerk.handle, clerk.Clerk.print_label]
 
-// Nor would they about a second way to print a label, or to count a book as sent.
+claim never uses clerk.Paperwork.add except [
+  slots.Slot.note_departures,
+  slots.Slot.keep_for_mail,
+  slots.Slot.carry_out,
+]
+
+// There's no other way to print a label, or to count a book as sent.
 claim never uses Stdout except [clerk.print_page, cli.read, cli.report]
 claim never uses paper.label except [clerk.Clerk.print_label]
 claim never uses clerk.Clerk.print_label except [clerk.Clerk.ship, clerk.Clerk.catch_up]
 claim never uses desk.Desk.mark_sent except [clerk.Clerk.ship, shift.replay]
 
-// Or to fetch a book.
+// There's no other way to fetch a book.
 claim never uses cache.fetch except [cache.run_fetcher]
 claim never uses cache.Fetches.settle except [cache.run_fetcher]
 

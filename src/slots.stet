@@ -98,6 +98,8 @@ fn Slot.serve(self, contents: Contents) -> Outcome {
 
 // If the ledger's last word were that it had left, tomorrow's run would erase it.
 fn Slot.keep_for_mail(self, cartridge: Cartridge, label: Int) {
+  claim before Paperwork.add(job) { job is :note_put_back(_) }
+
   back = PutBack { serial: cartridge.serial, label, slot: @number }
   if Desk.mark_put_back(back) { Paperwork.add(:note_put_back(back)) }
   @say("{cartridge.serial} already has label {label}; mail it")
