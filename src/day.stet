@@ -216,10 +216,6 @@ fn Day.line(self) -> List<Text> {
   }
 
   line.sort_by(((place, _)) => place)
-  prove every id, _ in @accounts {
-    if @has_allowance(id) { line.any(entry => entry.1 == id) }
-  }
-
   line.map(((_, id)) => copy id)
 }
 
