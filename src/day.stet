@@ -259,6 +259,7 @@ pub fn Day.give_up(edit self, load: Load, copy_failed: Bool) {
 }
 
 // Takes a load that's under way, or one from the ledger before any is.
+// allow(slow-guard): there's at most one load under way for each slot.
 pub fn Day.mark_sent(edit self, shipment: Shipment) {
   require @under_way.is_empty() or @under_way.has(shipment.load)
 

@@ -69,6 +69,10 @@ fn replay(edit plan: Day, entry: Entry) {
     }
   }
 
+  claim if entry is :verified(shipment) {
+    any Day.mark_sent(_, sent) returned _ { sent == shipment }
+  }
+
   match entry {
     :verified(shipment) => plan.mark_sent(shipment)
     :left_slot(left) => plan.mark_left(left.serial, left.date)
