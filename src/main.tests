@@ -135,6 +135,17 @@ test "the waiting list says what each reader is waiting for" {
   })
 }
 
+test "a no-break space in a series' name doesn't let a later volume go first" {
+  with_library("bo,s2", () => {
+    books = books_csv.replace("Sea,1", "The Sea,1").replace("Sea,2", "The\u{a0}Sea,2")
+    write_file("lists/books.csv", books)
+    insert(1, "A")
+    expect run_command(until_ten_past).stdout
+      == "Still waiting on 2027-03-01: 1 reader\n"
+        + "Bo [bo]: Flow, volume 2 [s2] has to wait for Ebb, volume 1 [s1]\n\u{c}"
+  })
+}
+
 // Each book now takes 2 s, between being copied and being read back.
 fn slow_down_copies() { Exec.register("dd", Script { steps: [:sleep(2s)] }) }
 
