@@ -37,6 +37,34 @@ test "a series is one series, however its name is typed" {
   expect books.volumes_before(books.books["x"]).is_empty()
 }
 
+fn are_one_series(one: Str, other: Str) -> Bool {
+  rows = "a,A,{one},1,1,a\nb,B,{other},2,1,b"
+  books = parse(Lists { ..lists(), books: "{book_header}{rows}" }).catalog
+  books.volumes_before(books.books["b"]) == [books.books["a"]]
+}
+
+// Control characters are left out, since a list that has one is refused.
+fn chars_where(is_wanted: fn(Char) -> Bool) -> List<Char> {
+  var chars = List<Char>()
+  for code in 0x20..=0xffff {
+    if Char.of(u32(code)) is some(c) and is_wanted(c) { chars.push(c) }
+  }
+
+  chars
+}
+
+test "no kind of space, and nothing invisible, splits a series in two" {
+  for space in chars_where(c => c.is_space()) {
+    expect are_one_series("The Sea", "{space}The{space}Sea{space}")
+  }
+
+  for hidden in chars_where(unicode.is_default_ignorable) {
+    expect are_one_series("The Sea", "{hidden} The {hidden} S{hidden}ea{hidden}")
+  }
+
+  expect not are_one_series("The Sea", each("The Seas", "Thes Ea", "The Séa"))
+}
+
 test "a book that would leave a series' order in doubt is refused" {
   expect book_problem("a,A,Sea,,1,a")
     == "books.csv: line 2: a series and a volume have to be given together"
