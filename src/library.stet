@@ -127,7 +127,10 @@ fn add_book(edit books: Catalog, row: BookRow) {
 }
 
 // Two spellings of one series would let a later volume slip past an earlier one.
-fn series_key(name: Str) -> Text { unicode.name_key(name).words().list().join(" ") }
+fn series_key(name: Str) -> Text {
+  visible = unicode.split_where(name, unicode.is_default_ignorable).join("")
+  unicode.words(unicode.name_key(visible)).join(" ")
+}
 
 fn add_reader(edit readers: Map<Text, Reader>, row: ReaderRow) {
   if readers.has(row.id) { fail BadRow { problem: "reader {row.id} is listed twice" } }
