@@ -3,6 +3,7 @@
 // Loads the cartridges that are put in the rack, until the mail is picked up. Labels go to standard
 // output, and messages for the staff to standard error.
 import cli
+import exec
 import io
 import sockets
 import system
@@ -41,6 +42,14 @@ claim never uses desk.Desk.mark_sent except [clerk.Clerk.ship, shift.replay]
 // There's no other way to fetch a book.
 claim never uses cache.fetch except [cache.run_fetcher]
 claim never uses cache.Fetches.settle except [cache.run_fetcher]
+
+// A child opens its own files. Opening one for it would hold up every task if its mount had hung,
+// even inside `cores.without_blocking`.
+claim never uses programs except [exec.output]
+
+claim before exec.output(_, options, _, _, _, _) {
+  options.input is :default and options.output is :default and options.error is :default
+}
 
 // How long the last paperwork may take after a signal.
 const grace = 30s
