@@ -87,7 +87,7 @@ fn fill_and_check(slot: Path, cache_folder: Path, load: Load) -> Verified {
     last contents_of returned :cartridge(seen) and seen.serial == load.serial
   }
 
-  // Every step goes through this one handle, so none can land on the slot's next cartridge.
+  // Every write and read-back uses this one handle, so none can land on the slot's next cartridge.
   cartridge = io.Folder.open_to_edit(slot)
   if read_tag(cartridge).serial != load.serial { fail Fault.swapped }
 
@@ -123,8 +123,7 @@ fn copy_books(cartridge: io.Folder, cache_folder: Path, books: [Book]) {
 // the cartridge is. The standard library has no call to stop that, but GNU dd has. It reads
 // nothing.
 fn drop_from_memory(file: Path) {
-  options = exec.Start { input: :file(file, :read), input_permit: exec.any_input() }
-  _ = exec.output("dd iflag=nocache count=0 status=none", options)
+  _ = exec.output("dd iflag=nocache count=0 status=none if={exec.any_argument(file)}")
 }
 
 fn read_back(cartridge: io.Folder, cache_folder: Path, books: [Book]) {

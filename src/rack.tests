@@ -83,9 +83,8 @@ test "a copy that could only be read back from memory isn't verified" {
 
 test "it's the cartridge's own files that are dropped from memory" {
   _ = fill("slot", "cache", sample_load("y x"))
-  inputs = Exec.start_settings.filter_map(start => {
-    if start.input is :file(path, _) { path.display() } else { none }
-  })
-
-  expect inputs.join(" ") == "slot/0001-y.mp3 slot/0002-x.mp3"
+  expect Exec.calls.map(words => words.join(" ")) == [
+    "dd iflag=nocache count=0 status=none if=./slot/0001-y.mp3",
+    "dd iflag=nocache count=0 status=none if=./slot/0002-x.mp3",
+  ]
 }
