@@ -739,3 +739,32 @@ test "a signal that comes during slow paperwork loses no label" {
     expect room.labels.size == 3
   })
 }
+
+test "a cartridge that's pulled while its label is on the way is seen to leave" {
+  with_members(() => {
+    var room = MailRoom {}
+    for slot in 1..=3 {
+      make_cartridge("C{slot}", room_in_books: 1)
+      room.insert(slot, "C{slot}")
+    }
+
+    Exec.register("dd", Script { steps: [:sleep(1s)] })
+    loader = start_command(all_day)
+    expect becomes_true(5s, () => Exec.calls.size == 3)
+    set_disk_fault(:slow(300ms))
+    expect becomes_true(9s, () => read_file("records/ledger.jsonl") != "")
+    room.pull_all()
+    wait(20s)
+    room.close(loader)
+    expect room.labels.size == 3
+    room.collect_mail(was_watched: true)
+
+    set_disk_fault(:ok)
+    room.next_day()
+    for slot in 1..=3 { room.insert(slot, "C{slot}") }
+    again = start_command(all_day)
+    wait(3s)
+    room.close(again)
+    expect room.labels.size == 6
+  })
+}
