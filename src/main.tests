@@ -617,14 +617,12 @@ type DayMove =
 
 type Evening = mail_in_time | mail_after_closing | miss_the_mail | crash
 
-data Workday { first: Three, moves: List<(DayMove, Tenths)>, evening: Evening }
-  where moves.size <= 5
+type DayMoves = List<(DayMove, Tenths)> where it.size <= 5
 
-fn MailRoom.work(edit self, plan: Workday) {
-  for slot in 1..=2 { @insert(slot, "C{(plan.first + slot) % 3 + 1}") }
-  var loader = start_command(all_day)
-  wait(200ms * plan.first)
-  for (step, pause) in plan.moves {
+data Workday { first: Three, moves: DayMoves, evening: Evening }
+
+fn MailRoom.make_moves(edit self, edit loader: HostProcess, moves: DayMoves) {
+  for (step, pause) in moves {
     match step {
       :insert(slot, number) => @insert(slot, "C{number}")
       :pull(slot) => @pull(slot)
@@ -643,6 +641,13 @@ fn MailRoom.work(edit self, plan: Workday) {
 
     wait(100ms * pause)
   }
+}
+
+fn MailRoom.work(edit self, plan: Workday) {
+  for slot in 1..=2 { @insert(slot, "C{(plan.first + slot) % 3 + 1}") }
+  var loader = start_command(all_day)
+  wait(200ms * plan.first)
+  @make_moves(edit loader, plan.moves)
 
   // The slots have time to notice the last move.
   wait(1s)
@@ -740,7 +745,9 @@ test "a signal that comes during slow paperwork loses no label" {
   })
 }
 
-test "a cartridge that's pulled while its label is on the way is seen to leave" {
+// Makes the moves while three labels are on the way, and mails what's then out of the rack. Those
+// cartridges are back the next day, and have to be used again, while the others have to be kept.
+fn move_during_slow_paperwork(moves: DayMoves) {
   with_members(() => {
     var room = MailRoom {}
     for slot in 1..=3 {
@@ -749,22 +756,37 @@ test "a cartridge that's pulled while its label is on the way is seen to leave" 
     }
 
     Exec.register("dd", Script { steps: [:sleep(1s)] })
-    loader = start_command(all_day)
+    var loader = start_command(all_day)
     expect becomes_true(5s, () => Exec.calls.size == 3)
     set_disk_fault(:slow(300ms))
     expect becomes_true(9s, () => read_file("records/ledger.jsonl") != "")
-    room.pull_all()
-    wait(20s)
+    room.make_moves(edit loader, moves)
+    wait(5s)
+    set_disk_fault(:ok)
+    wait(5s)
     room.close(loader)
-    expect room.labels.size == 3
     room.collect_mail(was_watched: true)
 
-    set_disk_fault(:ok)
     room.next_day()
-    for slot in 1..=3 { room.insert(slot, "C{slot}") }
+    for slot in 1..=3 {
+      for number in 1..=3 { room.insert(slot, "C{number}") }
+    }
+
+    (labels, kept) = (room.labels.size, room.unmailed.size)
     again = start_command(all_day)
     wait(3s)
     room.close(again)
-    expect room.labels.size == 6
+    expect room.labels.size - labels == 3 - kept
   })
+}
+
+test "a cartridge that's pulled while its label is on the way is seen to leave" {
+  move_during_slow_paperwork([(:pull(1), 0), (:pull(2), 0), (:pull(3), 0)])
+}
+
+test "however cartridges move during slow paperwork, the ledger ends up agreeing with the rack" (
+  moves: DayMoves,
+) {
+  set_time_limit(120s)
+  move_during_slow_paperwork(moves)
 }
