@@ -42,7 +42,11 @@ fn Slot.say(self, message: Str) { io.print_error("slot {@number}: {message}") }
 // Returns false if it's canceled first.
 fn Slot.wait_for_change(self, contents: Contents) -> Bool {
   while tasks.sleep(look_every) is :woke {
-    if rack.look(@folder) is some(now) and now != contents { return true }
+    now = rack.look(@folder) else break
+    if now != contents { return true }
+
+    // A cartridge may have been pulled before its label was out.
+    @note_departures(contents)
   }
 
   false
