@@ -335,6 +335,24 @@ test "a labeled cartridge that's reseated or moved, and stays in the rack overni
   })
 }
 
+test "a cartridge with a copy of a labeled one's tag isn't taken for it" {
+  with_library("bo,s1 bo,s2", () => {
+    insert(1, "A")
+    loader = start_command(all_day)
+    expect hears(loader, "A is ready")
+    insert(2, "A")
+    wait(1s)
+    move("rack/2", "pulled")
+    wait(1s)
+    stop(loader)
+    expect not loader.stderr().contains("; mail it")
+
+    move_clock(24h)
+    expect shift_messages() == "slot 1: A already has label 1; mail it\n"
+    expect files_in("rack/1") == "0001-s1.mp3 cartridge.json"
+  })
+}
+
 fn shift_messages() -> Text {
   loader = start_command(all_day)
   wait(2s)
