@@ -353,6 +353,28 @@ test "a cartridge with a copy of a labeled one's tag isn't taken for it" {
   })
 }
 
+test "the staff are only told to mail a cartridge that has just what its label lists" {
+  first = each<Text?>("s1..", "s1", none)
+  second = each<Text?>("s2..", "s2...", none)
+  has_extra = each(false, true)
+  with_library("bo,s1 bo,s2", () => {
+    insert(1, "A", room_in_books: 2)
+    _ = shift_messages()
+    move("rack/1", "labeled")
+
+    insert(2, "A", room_in_books: 2)
+    if first is some(text) { write_file("rack/2/0001-s1.mp3", text) }
+    if second is some(text) { write_file("rack/2/0002-s2.mp3", text) }
+    if has_extra { write_file("rack/2/0003-x.mp3", "x...") }
+    before = files_in("rack/2")
+
+    is_right = first == "s1.." and second == "s2.." and not has_extra
+    messages = shift_messages()
+    expect messages.contains("; mail it") == is_right
+    expect messages.contains("don't mail it") != is_right and files_in("rack/2") == before
+  })
+}
+
 fn shift_messages() -> Text {
   loader = start_command(all_day)
   wait(2s)
