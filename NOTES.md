@@ -25,6 +25,7 @@
 - A book that's missing from the archive or the wrong size is left out of loads, and is tried again within five minutes. The rest of the load goes without it.
 - "Fetched once" is for one run. The cache is emptied at the start and at the end.
 - A cartridge whose copy fails isn't tried again until it's taken out and put back. One with nothing to carry is left as it is, and gets a load if one turns up.
+- A labeled cartridge that's seen again is checked against its label, by its files' names and sizes. If they differ, as when another cartridge has a copy of its tag, the staff are told not to mail it. It's left as it is while that serial is being kept, and doesn't count as put back. One that can't be checked does count.
 - Slots are looked at twice a second. A pull that's undone between two looks may not be noticed, and the read-back then decides.
 - After a crash, the last label may be printed again, with the same number and words.
 - A run that starts after copying should have stopped loads nothing, and prints any label that's owed and the waiting list.

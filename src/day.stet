@@ -47,9 +47,10 @@ pub type Day {
   accounts: Map<Text, Account>,
   under_way: List<Load> = [],
   outgoing: Map<Text, Outgoing> = Map(),  // by serial
-  largest_capacity: Size? = none,         // of the cartridges that were free to load
-  nothing_fits_in: Size = 0,              // this capacity, until a load ends or books are retried
-  unavailable: Set<Text> = Set(),         // the books that couldn't be fetched
+  last_books: Map<Text, List<Book>> = Map(),  // by serial, from its latest label
+  largest_capacity: Size? = none,  // of the cartridges that were free to load
+  nothing_fits_in: Size = 0,  // this capacity, until a load ends or books are retried
+  unavailable: Set<Text> = Set(),  // the books that couldn't be fetched
 }
   // The lists stay as they were read, so the claims below are about the library's own facts.
   claim every method {
@@ -100,6 +101,8 @@ pub type Day {
   claim every method except [mark_sent, see, mark_left, mark_put_back] {
     identical(@outgoing, old @outgoing)
   }
+
+  claim every method except [mark_sent] { identical(@last_books, old @last_books) }
 
   // The remembered search is never out of date.
   claim @nothing_fits_in == 0 or every id, account in @accounts {
@@ -295,10 +298,16 @@ pub fn Day.mark_sent(edit self, shipment: Shipment) {
     other == shipment.load.serial or @outgoing.get(other) == (old @outgoing).get(other)
   }
 
+  claim @books_on(shipment.load.serial) == shipment.load.books
+  claim every other: Text {
+    other == shipment.load.serial or @books_on(other) == (old self).books_on(other)
+  }
+
   load = shipment.load
   @under_way.retain(other => other.serial != load.serial)
   @nothing_fits_in = 0
   @outgoing[load.serial] = Outgoing { label: shipment.number, slot: load.slot }
+  @last_books[load.serial] = load.books
 
   // An old shipment's reader may have left the library.
   edit account = @accounts.get(load.reader) else return
@@ -317,6 +326,9 @@ fn add_ids(edit ids: Set<Text>, books: [Book]) {
 
 // Returns the number of the cartridge's label, if it may still be waiting for the mail.
 pub fn Day.label_on(self, serial: Str) -> Int? { @outgoing.get(serial)?.label }
+
+// Returns the books that the cartridge's latest label lists.
+pub fn Day.books_on(self, serial: Str) -> List<Book> { @last_books.get(serial) else [] }
 
 // Takes note of what's in a slot, and returns the labeled cartridges that this shows have left it.
 pub fn Day.see(edit self, slot: Int, in_slot: Text?) -> List<Text> {

@@ -9,6 +9,7 @@ pub shared port Desk = Day {
   mark_unavailable,
   retry_books,
   label_on,
+  books_on,
   see,
   mark_put_back,
   waiting_list,

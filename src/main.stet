@@ -29,7 +29,7 @@ claim never uses ledger.Ledger.add except [clerk.Clerk.handle, clerk.Clerk.print
 
 claim never uses clerk.Paperwork.add except [
   slots.Slot.note_departures,
-  slots.Slot.keep_for_mail,
+  slots.Slot.note_put_back,
   slots.Slot.carry_out,
 ]
 

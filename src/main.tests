@@ -375,6 +375,20 @@ test "the staff are only told to mail a cartridge that has just what its label l
   })
 }
 
+test "a labeled cartridge that's put back and can't be checked is still kept" {
+  with_library("bo,s1 bo,s2", () => {
+    insert(1, "A")
+    _ = shift_messages()
+    move("rack/1", "rack/2")
+    set_disk_fault(:stalled("rack/2/0001-s1.mp3"))
+    expect shift_messages().starts_with("slot 2: A has label 1, but can't be checked")
+
+    set_disk_fault(:ok)
+    move_clock(24h)
+    expect shift_messages() == "slot 2: A already has label 1; mail it\n"
+  })
+}
+
 fn shift_messages() -> Text {
   loader = start_command(all_day)
   wait(2s)

@@ -50,6 +50,21 @@ fn contents_of(slot: Path) -> Contents {
 
 fn read_tag(folder: io.Folder) -> Cartridge { json.decode<Cartridge>(folder.read(tag_name)) }
 
+// Goes by the files' names and sizes, since the books may not have been fetched in this run.
+pub fn holds_only(slot: Path, books: [Book]) -> Bool {
+  claim never uses files except [files.read]
+
+  cores.without_blocking(() => {
+    cartridge = io.Folder.open_to_read(slot)
+    if not lists_only(cartridge, books) { return false }
+    for at, book in books {
+      if cartridge.open(name_on_cartridge(at, book)).size() != book.size { return false }
+    }
+
+    true
+  })
+}
+
 // Fails unless the cartridge ends up with the load's books, and nothing else.
 pub fn fill(slot: Path, cache_folder: Path, load: Load) -> Verified {
   claim if succeeds { result.contents() == load }
@@ -132,15 +147,19 @@ fn read_back(cartridge: io.Folder, cache_folder: Path, books: [Book]) {
     is_copy.calls.size == books.size and every is_copy returned is_same { is_same }
   }
 
-  var expected: List<Text> = [tag_name]
-  for at, book in books { expected.push(name_on_cartridge(at, book)) }
-  if cartridge.list_names().sorted() != expected.sorted() { fail Fault.wrong_files }
+  if not lists_only(cartridge, books) { fail Fault.wrong_files }
 
   for at, book in books {
     name = name_on_cartridge(at, book)
     original = io.open(cache.path_of(cache_folder, book))
     if not is_copy(cartridge.open(name), original, book.size) { fail Fault.differs(name) }
   }
+}
+
+fn lists_only(cartridge: io.Folder, books: [Book]) -> Bool {
+  var expected: List<Text> = [tag_name]
+  for at, book in books { expected.push(name_on_cartridge(at, book)) }
+  cartridge.list_names().sorted() == expected.sorted()
 }
 
 fn is_copy(file: io.File, original: io.File, size: Size) -> Bool {

@@ -21,7 +21,7 @@ type Step = load(Load) | keep_for_mail(label: Int)
 
 // Runs until it's canceled.
 pub fn Slot.tend(self) {
-  claim never uses files except [rack.look, rack.fill]
+  claim never uses files except [rack.look, rack.holds_only, rack.fill]
 
   while rack.look(@folder) is some(contents) {
     @note_departures(contents)
@@ -100,13 +100,28 @@ fn Slot.serve(self, contents: Contents) -> Outcome {
   :settled
 }
 
-// If the ledger's last word were that it had left, tomorrow's run would erase it.
+// A tag can be copied, so the serial alone doesn't show that this is the labeled cartridge.
 fn Slot.keep_for_mail(self, cartridge: Cartridge, label: Int) {
+  serial = cartridge.serial
+  is_as_labeled = rack.holds_only(@folder, Desk.books_on(serial)) catch e {
+    @note_put_back(serial, label)  // It may well be the labeled one.
+    return @say("{serial} has label {label}, but can't be checked, so put it in again: {e}")
+  }
+
+  if not is_as_labeled {
+    return @say("{serial} has the serial on label {label}, but not its books; don't mail it")
+  }
+
+  @note_put_back(serial, label)
+  @say("{serial} already has label {label}; mail it")
+}
+
+// If the ledger's last word were that it had left, tomorrow's run would erase it.
+fn Slot.note_put_back(self, serial: Str, label: Int) {
   claim before Paperwork.add(job) { job is :note_put_back(_) }
 
-  back = PutBack { serial: cartridge.serial, label, slot: @number }
+  back = PutBack { serial, label, slot: @number }
   if Desk.mark_put_back(back) { Paperwork.add(:note_put_back(back)) }
-  @say("{cartridge.serial} already has label {label}; mail it")
 }
 
 // Returns none if it's canceled.
