@@ -146,6 +146,16 @@ test "a no-break space in a series' name doesn't let a later volume go first" {
   })
 }
 
+test "a book whose file has the longest name that's allowed can be sent" {
+  with_library("bo,x", () => {
+    name = "{"x".repeat(251)}.mp3"
+    write_file("lists/books.csv", books_csv.replace("x.mp3", name))
+    write_file("archive/{name}", "x...")
+    insert(1, "A")
+    expect shift_messages().ends_with("A is ready to mail, with label 1\n")
+  })
+}
+
 // Each book now takes 2 s, between being copied and being read back.
 fn slow_down_copies() { Exec.register("dd", Script { steps: [:sleep(2s)] }) }
 
