@@ -116,7 +116,11 @@ fn fill_and_check(slot: Path, cache_folder: Path, load: Load) -> Verified {
 }
 
 // Players go by the order of the names.
-fn name_on_cartridge(at: Int, book: Book) -> Text { "{(at + 1).zero_pad(4)}-{book.file}" }
+fn name_on_cartridge(at: Int, book: Book) -> Text {
+  claim result.size <= 255
+
+  "{(at + 1).zero_pad(4)}-{book.file}"
+}
 
 fn erase(cartridge: io.Folder) {
   for name in cartridge.list_names() {
