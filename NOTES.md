@@ -22,6 +22,7 @@
 - A book counts as sent once it has a label. A wish for a book that was read or sent is ignored.
 - A series' name is compared without regard to case, extra spaces, the kind of space, or invisible characters. Any other difference, such as a curly apostrophe for a straight one, makes it another series.
 - A bad row stops the run before it starts. That includes two books with one id, one file or one place in a series, and a wish from an unknown reader. A wish for an unknown book just stays unfilled, and an unknown reader's history is ignored.
+- On a cartridge, a book's file has its place in the load in front, as in `0001-emma.txt`. A name that would pass 255 bytes loses its start.
 - A book that's missing from the archive or the wrong size is left out of loads, and is tried again within five minutes. The rest of the load goes without it.
 - "Fetched once" is for one run. The cache is emptied at the start and at the end.
 - A cartridge whose copy fails isn't tried again until it's taken out and put back. One with nothing to carry is left as it is, and gets a load if one turns up.

@@ -115,11 +115,12 @@ fn fill_and_check(slot: Path, cache_folder: Path, load: Load) -> Verified {
   Verified { load }
 }
 
-// Players go by the order of the names.
+// Players go by the order of the names. A long one loses its start, and keeps its extension.
 fn name_on_cartridge(at: Int, book: Book) -> Text {
   claim result.size <= 255
 
-  "{(at + 1).zero_pad(4)}-{book.file}"
+  number = "{(at + 1).zero_pad(4)}-"
+  number + book.file.last_bytes(255 - number.size)
 }
 
 fn erase(cartridge: io.Folder) {
