@@ -5,6 +5,10 @@ pub data Volume { series: Text, number: Int }
 
 pub data Book { id: Text, title: Text, file: Text, size: Size, volume: Volume? = none }
 
+// A book that's in no series counts as volume 0.
+pub fn Book.number(self) -> Int { @volume?.number else 0 }
+
+// Each list in `by_series` is in reading order.
 pub type Catalog { pub readonly books: Map<Text, Book>, by_series: Map<Text, List<Book>> }
   claim every id, book in @books { book.id == id }
 
@@ -26,7 +30,8 @@ pub fn Catalog.add(edit self, book: Book) {
   if @books.has(book.id) { fail Clash.same_id }
   if book.volume is some(volume) {
     if @series_of(book).any(other => other.volume == volume) { fail Clash.same_volume }
-    @by_series.get_or_insert(volume.series, []).push(book)
+    edit listed = @by_series.get_or_insert(volume.series, [])
+    listed.insert(listed.partition_point(other => other.number() < volume.number), book)
   }
 
   @books[book.id] = book
@@ -37,22 +42,29 @@ fn Catalog.series_of(self, book: Book) -> [Book] {
   @by_series.get(volume.series) else return []
 }
 
-// Returns the volumes that have to be read before this book, from the first.
-pub fn Catalog.volumes_before(self, book: Book) -> List<Book> {
-  claim every _, other in @books {
-    if comes_before(other, book) { result.has(other) }
+// Returns the first volume that has to be read before this book, and isn't in `had` or `load`.
+pub fn Catalog.first_missing(self, book: Book, had: Set<Text>, load: [Book] = []) -> Book? {
+  claim if result is some(other) {
+    @books.get(other.id) == other
+      and comes_before(other, book)
+      and not had.has(other.id)
+      and not load.has(other)
   }
 
-  claim every other in result { @books.get(other.id) == other and comes_before(other, book) }
+  claim if result is none {
+    every _, other in @books {
+      if comes_before(other, book) { had.has(other.id) or load.has(other) }
+    }
+  }
 
-  volume = book.volume else return []
-  earlier = @series_of(book).filter(other => {
+  volume = try book.volume
+  @series_of(book).first_where(other => {
     other.volume is some(theirs)
-      and theirs.series == volume.series
       and theirs.number < volume.number
+      and theirs.series == volume.series
+      and not had.has(other.id)
+      and not load.has(other)
   })
-
-  earlier.sorted_by(other => other.volume?.number else 0)
 }
 
 pub spec fn comes_before(earlier: Book, later: Book) -> Bool {

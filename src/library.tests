@@ -32,15 +32,15 @@ test "the four lists are joined" {
 
 test "a series is one series, however its name is typed" {
   books = parse(lists()).catalog
-  expect books.volumes_before(books.books["s2"]) == [books.books["s1"]]
-  expect books.volumes_before(books.books["s1"]).is_empty()
-  expect books.volumes_before(books.books["x"]).is_empty()
+  expect books.first_missing(books.books["s2"], Set()) == books.books["s1"]
+  expect books.first_missing(books.books["s1"], Set()) is none
+  expect books.first_missing(books.books["x"], Set()) is none
 }
 
 fn are_one_series(one: Str, other: Str) -> Bool {
   rows = "a,A,{one},1,1,a\nb,B,{other},2,1,b"
   books = parse(Lists { ..lists(), books: "{book_header}{rows}" }).catalog
-  books.volumes_before(books.books["b"]) == [books.books["a"]]
+  books.first_missing(books.books["b"], Set()) == books.books["a"]
 }
 
 // Control characters are left out, since a list that has one is refused.

@@ -31,7 +31,7 @@ pub fn choose(books: Catalog, had: Set<Text>, wishes: [Book], capacity: Size) ->
   var load = List<Book>(), room = capacity
   for wish in wishes {
     if wish.size > room or load.any(book => book.id == wish.id) { continue }
-    if books.volumes_before(wish).all(earlier => had.has(earlier.id) or load.has(earlier)) {
+    if books.first_missing(wish, had, load) is none {
       load.push(wish)
       room -= wish.size
     }
@@ -45,23 +45,47 @@ pub fn choose(books: Catalog, had: Set<Text>, wishes: [Book], capacity: Size) ->
 pub fn in_reading_order(books: Catalog, wishes: [Text]) -> List<Text> {
   claim every id: Text { result.has(id) == wishes.has(id) }
 
-  wished = Set.of(wishes)
-  var ordered = Set<Text>()
+  var unplaced = volumes_by_series(books, wishes), ordered = Set<Text>()
   for at, id in wishes {
     invariant every placed in ordered { wishes.has(placed) }
     invariant every done in wishes[..at] { ordered.has(done) }
+    invariant are_among(unplaced, wishes)
 
-    if ordered.has(id) { continue }
-    before = if books.books.get(id) is some(book) { books.volumes_before(book) } else { [] }
-    for earlier in before {
-      invariant every placed in ordered { wishes.has(placed) }
-      invariant every done in wishes[..at] { ordered.has(done) }
+    if books.books.get(id)?.volume is some(volume)
+        and edit unplaced.get(volume.series) is some(series) {
+      while series.last() is some(first) and first.number() < volume.number {
+        invariant every placed in ordered { wishes.has(placed) }
+        invariant every done in wishes[..at] { ordered.has(done) }
+        invariant every book in series { wishes.has(book.id) }
 
-      if wished.has(earlier.id) { ordered.add(earlier.id) }
+        ordered.add(first.id)
+        _ = series.pop()
+      }
     }
 
     ordered.add(id)
   }
 
   ordered.keys()
+}
+
+spec fn are_among(by_series: Map<Text, List<Book>>, ids: [Text]) -> Bool {
+  every _, series in by_series {
+    every book in series { ids.has(book.id) }
+  }
+}
+
+// Each series' list has its latest volume first.
+fn volumes_by_series(books: Catalog, ids: [Text]) -> Map<Text, List<Book>> {
+  claim are_among(result, ids)
+
+  var by_series = Map<Text, List<Book>>()
+  for id in ids {
+    if books.books.get(id) is some(book) and book.volume is some(volume) {
+      by_series.get_or_insert(volume.series, []).push(book)
+    }
+  }
+
+  for _, edit series in by_series { series.sort_by(book => -book.number()) }
+  by_series
 }

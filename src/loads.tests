@@ -27,3 +27,20 @@ test "a wish for a late volume brings the earlier wishes forward" {
 }
 
 expect in_reading_order(sample_catalog(), ids("x s2 gone x s1")) == ids("x s1 s2 gone")
+
+type Pick = Int where 0 <= it < 7
+
+test "a wish only moves to go just ahead of a later volume" (picks: List<Pick>) {
+  all = ids("s1 s2 s3 s4 x y gone")
+  wishes = picks.map(pick => all[pick])
+  var expected = List<Text>()
+  for pick in picks {
+    for earlier in all[..if pick < 4 { pick } else { 0 }] {
+      if wishes.has(earlier) { expected.push_unique(earlier) }
+    }
+
+    expected.push_unique(all[pick])
+  }
+
+  expect in_reading_order(sample_catalog(), wishes) == expected
+}

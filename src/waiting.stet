@@ -45,8 +45,7 @@ fn Day.reason_for(self, account: Account) -> Reason {
 
 fn Day.obstacle_to(self, account: Account, wish: Str) -> Reason? {
   book = @catalog.books.get(wish) else return :not_in_catalog(wish)
-  unsent = @catalog.volumes_before(book).filter(earlier => not account.had.has(earlier.id))
-  if unsent.first() is some(earlier) { return :needs(earlier, book) }
+  if @catalog.first_missing(book, account.had) is some(earlier) { return :needs(earlier, book) }
   if @unavailable.has(wish) { return :not_fetched(book) }
   if @largest_capacity is some(largest) and book.size > largest { return :too_large(book) }
   none
