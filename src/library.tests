@@ -65,6 +65,20 @@ test "no kind of space, and nothing invisible, splits a series in two" {
   expect not are_one_series("The Sea", each("The Seas", "Thes Ea", "The Séa"))
 }
 
+test "no kind of space, and nothing invisible, around an id makes it another id" {
+  for c in chars_where(c => c.is_space() or unicode.is_default_ignorable(c)) {
+    library = parse(Lists {
+      books: "{book_header}x{c},X,,,5,x.mp3",
+      readers: "id,name,address\n{c}ann,Ann,Elm St",
+      wishes: "reader,book\nann{c},{c}x",
+      history: "reader,book\n{c}ann{c},{c}x{c}",
+    })
+
+    ann = library.readers["ann"]
+    expect library.catalog.books.has("x") and ann.wishes == ["x"] and ann.has_read.has("x")
+  }
+}
+
 test "a book that would leave a series' order in doubt is refused" {
   expect book_problem("a,A,Sea,,1,a")
     == "books.csv: line 2: a series and a volume have to be given together"
