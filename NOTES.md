@@ -21,6 +21,7 @@
 - Wishes are taken in order, and one that doesn't fit is skipped for a smaller one. A wish for a late volume brings forward the earlier ones that are wished for.
 - A book counts as sent once it has a label. A wish for a book that was read or sent is ignored.
 - A series' name is compared without regard to case, extra spaces, the kind of space, or invisible characters. Any other difference, such as a curly apostrophe for a straight one, makes it another series.
+- Ids have to match exactly, apart from any kind of space around them and invisible characters.
 - A bad row stops the run before it starts. That includes two books with one id, one file or one place in a series, and a wish from an unknown reader. A wish for an unknown book just stays unfilled, and an unknown reader's history is ignored.
 - On a cartridge, a book's file has its place in the load in front, as in `0001-emma.txt`. A name that would pass 255 bytes loses its start.
 - A book that's missing from the archive or the wrong size is left out of loads, and is tried again within five minutes. The rest of the load goes without it.

@@ -73,14 +73,14 @@ pub fn parse(lists: Lists) -> Library {
 
   // A wish for an unknown book can go on the waiting list, but an unknown reader's would be lost.
   each_row<PairRow>("wishes.csv", lists.wishes, row => {
-    edit reader = readers.get(row.reader)
+    edit reader = readers.get(id_of(row.reader))
       else fail BadRow { problem: "there's no reader {row.reader}" }
-    reader.wishes.push(row.book)
+    reader.wishes.push(id_of(row.book))
   })
 
   // Histories go back to readers who have left.
   each_row<PairRow>("history.csv", lists.history, row => {
-    if edit readers.get(row.reader) is some(reader) { reader.has_read.add(row.book) }
+    if edit readers.get(id_of(row.reader)) is some(reader) { reader.has_read.add(id_of(row.book)) }
   })
 
   Library { catalog: books, readers }
@@ -111,7 +111,7 @@ fn add_book(edit books: Catalog, row: BookRow) {
   }
 
   books.add(Book {
-    id: row.id,
+    id: id_of(row.id),
     title: row.title,
     file: row.file,
     size: row.bytes,
@@ -127,15 +127,20 @@ fn add_book(edit books: Catalog, row: BookRow) {
 }
 
 // Two spellings of one series would let a later volume slip past an earlier one.
-fn series_key(name: Str) -> Text {
-  visible = unicode.split_where(name, unicode.is_default_ignorable).join("")
-  unicode.words(unicode.name_key(visible)).join(" ")
+fn series_key(name: Str) -> Text { unicode.words(unicode.name_key(visible(name))).join(" ") }
+
+// Pasted text can have a no-break space at its end, which trimming a cell leaves.
+fn id_of(cell: Str) -> Text { unicode.trim(visible(cell)) }
+
+fn visible(text: Str) -> Text {
+  unicode.split_where(text, unicode.is_default_ignorable).join("")
 }
 
 fn add_reader(edit readers: Map<Text, Reader>, row: ReaderRow) {
-  if readers.has(row.id) { fail BadRow { problem: "reader {row.id} is listed twice" } }
-  readers[row.id] = Reader {
-    id: row.id,
+  id = id_of(row.id)
+  if readers.has(id) { fail BadRow { problem: "reader {id} is listed twice" } }
+  readers[id] = Reader {
+    id,
     name: row.name,
     address: row.address.lines().filter(line => not line.is_blank()).map(line => copy line),
     cartridges_per_day: row.cartridges else 1,
