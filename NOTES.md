@@ -4,7 +4,10 @@
 - **Does a wish for volume 3 ask for volumes 1 and 2?** Taken as no, since loads come from wish lists. The wish is held, and the waiting list names the volume that's in the way.
 - **Does a volume that the catalog lacks hold up the later ones?** Taken as no, since it could never be sent.
 - **Who is "still waiting"?** Taken as a reader who has an unfilled wish and got fewer cartridges today than they're allowed.
-- **How is a returned cartridge told from one that was never mailed?** The spec has no check-in. A labeled cartridge is left alone until the day after it's seen to leave the rack, and is then taken as returned. If it's seen in any slot again before that, it wasn't mailed, and has to leave again. One that's taken out, misses the mail and isn't seen again until a later day is still taken as returned, and is erased.
+- **How is a returned cartridge told from one that was never mailed?** The spec has no check-in. A labeled cartridge is left alone until the day after it's seen to leave the rack, and is then taken as returned. If it's seen in any slot again before that, it wasn't mailed, and has to leave again. One that's taken out, misses the mail and isn't seen again until a later day is still taken as returned, and is erased. Its books count as sent, so its reader then gets the next volume without them. It also errs the other way: one that's mailed after the run has ended, and is back by the next run, is taken as unmailed. A list of the serials that really went, or a check-in, would settle both. A least number of days for a round trip would only narrow the first.
+- **How long may the archive take over one book?** Taken as no limit, since a slow archive can't be told from a stuck one. Each slot whose load has that book waits, without a message, while other readers could have been served, and four such books stop all fetching. The waiting list is still printed. With a limit, the book would be left out as a missing one is.
+- **What if the ledger is lost, or `--records` is mistyped?** Taken as a first day: labels start again at 1, books are sent again, and labeled cartridges are erased. The alternative is to refuse to start without a ledger, unless an option says that it's the first day.
+- **Which file system do the cartridges have?** Taken as one that allows any name that the archive does. FAT refuses characters such as `:` and `?`, so there such a book would fail on every cartridge. The alternative is to replace them.
 - **What are the rack, the archive and the printer?** Taken as a folder for each slot, a folder with one file for each book, and standard output.
 
 ## Rules that must always hold
@@ -24,9 +27,10 @@
 - Ids have to match exactly, apart from any kind of space around them and invisible characters.
 - A bad row stops the run before it starts. That includes two books with one id, one file or one place in a series, and a wish from an unknown reader. A wish for an unknown book just stays unfilled, and an unknown reader's history is ignored.
 - On a cartridge, a book's file has its place in the load in front, as in `0001-emma.txt`. A name that would pass 255 bytes loses its start.
+- Columns that the program doesn't know are ignored, so with `cartridges` spelled any other way, everyone is allowed 1.
 - A book that's missing from the archive or the wrong size is left out of loads, and is tried again within five minutes. The rest of the load goes without it.
 - "Fetched once" is for one run. The cache is emptied at the start and at the end.
-- A cartridge whose copy fails isn't tried again until it's taken out and put back. One with nothing to carry is left as it is, and gets a load if one turns up.
+- A cartridge whose copy fails isn't tried again until it's taken out and put back, even if the fault was elsewhere, as when `dd` is missing or a file was deleted from the cache. One with nothing to carry is left as it is, and gets a load if one turns up.
 - A labeled cartridge that's seen again is checked against its label, by its files' names and sizes. If they differ, as when another cartridge has a copy of its tag, the staff are told not to mail it. It's left as it is while that serial is being kept, and doesn't count as put back. One that can't be checked does count.
 - Slots are looked at twice a second. A pull that's undone between two looks may not be noticed, and the read-back then decides.
 - After a crash, the last label may be printed again, with the same number and words.
